@@ -1,0 +1,26 @@
+import ./practice
+
+fn paths_of(trove: Trove, name: Str) -> List<Text> {
+  var paths = List<Text>()
+  for at, location in trove.locations {
+    if trove.documents[location.document].name == name { paths.push(trove.path_to(at).join(" > ")) }
+  }
+
+  paths
+}
+
+test "a duplicated zip file gives its contents a location in both places" {
+  trove = practice.trove()
+  expect (trove.documents.size, trove.locations.size) == (14, 18)
+  expect paths_of(trove, "ledger.xlsx") == [
+    "Chairman’s mail > voss.mbox > The consultant.eml > payments.zip",
+    "Finance drive > payments.zip",
+  ]
+}
+
+test "a document only takes time at the stages that it needs" {
+  scan = Document { name: "a", kind: :scan, language: :french, pages: 3 }
+  mailbox = Document { name: "b", kind: :mailbox }
+  expect Stage.all.map(stage => scan.minutes_at(stage)) == [0, 6, 3, 1]
+  expect Stage.all.map(stage => mailbox.minutes_at(stage)) == [8, 0, 0, 1]
+}
