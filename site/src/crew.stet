@@ -1,0 +1,81 @@
+// The simulated workers, and which document each of them takes next.
+import ./folders { Folder }
+import ./pile { Pile }
+import ./trove { Stage }
+
+pub data Worker { key name: Text, stage: Stage }
+
+pub fn starting_crew() -> List<Worker> {
+  teams: List<(Stage, List<Text>)> = [
+    (:open, ["Ada", "Bo", "Cy"]),
+    (:scan, ["Di", "Ed", "Flo"]),
+    (:translate, ["Gus", "Hal", "Ida"]),
+    (:index, ["Jo", "Kit", "Lu"]),
+  ]
+  teams.flat_map(((stage, names)) => names.map(name => Worker { name, stage }))
+}
+
+pub fn headcount(crew: [Worker], stage: Stage) -> Size {
+  crew.count(worker => worker.stage == stage)
+}
+
+// The known documents that wait at a stage, most urgent first, and otherwise in the folders' order.
+pub fn queue(pile: Pile, stage: Stage) -> List<Size> {
+  claim every id: Size {
+    result.has(id) == (pile.is_known_in(id, Folder.all) and pile.status(id) == :waiting(stage))
+  }
+
+  claim every id in result { id < pile.progress.size }
+  claim result.all_distinct(id => id)
+  claim every later in 0..result.size {
+    every earlier in 0..later {
+      pile.priorities()[result[earlier]].level >= pile.priorities()[result[later]].level
+    }
+  }
+
+  priorities = pile.priorities()
+  var waiting = pile.known().filter(id => pile.status(id) == :waiting(stage))
+  waiting.sort_by(id => -priorities[id].level)
+  waiting
+}
+
+// The documents that a stage's workers have in hand, one each, from the front of its queue.
+pub fn in_hand(pile: Pile, crew: [Worker], stage: Stage) -> List<Size> {
+  claim result.size == min(headcount(crew, stage), queue(pile, stage).size)
+  claim result.is_prefix_of(queue(pile, stage))
+  claim result.all_distinct(id => id)
+  claim every id in result {
+    id < pile.progress.size and pile.status(id) == :waiting(stage)
+  }
+
+  var ids = queue(pile, stage)
+  ids.truncate(min(headcount(crew, stage), ids.size))
+  ids
+}
+
+// Everyone works for a minute. They all choose first, so that nothing passes two stages at once.
+pub fn work_a_minute(edit pile: Pile, crew: [Worker]) {
+  // What's in hand gets one minute however many copies it has, and nothing else changes.
+  claim every id, was in old pile.progress {
+    is_in_hand = was.status is :waiting(stage) and in_hand(old pile, crew, stage).has(id)
+    pile.progress[id] == if is_in_hand { was.after_a_minute(pile.trove.documents[id]) } else { was }
+  }
+
+  var ids = List<Size>()
+  for stage in Stage.all { ids.append(in_hand(pile, crew, stage)) }
+  pile.work_on(ids)
+}
+
+// Someone who promotes a folder never sees a less urgent document taken ahead of one that's waiting
+// in it, even if that one is a duplicate whose first copy lies in an ordinary folder.
+pub proof fn a_promoted_copy_is_never_passed_over(pile: Pile, crew: [Worker], stage: Stage) {
+  claim every at, location in pile.trove.locations {
+    taken = in_hand(pile, crew, stage)
+    is_waiting = pile.is_found[at] and pile.status(location.document) == :waiting(stage)
+    if is_waiting and not taken.has(location.document) {
+      every id in taken {
+        pile.priorities()[id].level >= pile.folder_priority(location.folder).level
+      }
+    }
+  }
+}

@@ -1,0 +1,184 @@
+// What the newsroom knows of a trove: which files have come to light, and how far each has got.
+// Progress is kept for each document and not for each copy, so a duplicate is processed once.
+import ./folders { Folder, Priority }
+import ./progress { Progress, Status }
+import ./trove { Location, Stage, Trove }
+
+pub type Pile {
+  pub readonly trove: Frozen<Trove>,
+  // By document.
+  pub readonly progress: List<Progress>,
+  // By location.
+  pub readonly is_found: List<Bool>,
+  promotions: Map<Folder, Priority> = Map(),
+}
+  claim @progress.size == @trove.documents.size
+  claim is_all_that_shows(@is_found, @trove, @progress)
+  // No document ever goes back to a stage that it has passed.
+  claim every method {
+    every id, was in old @progress { @progress[id].status.step() >= was.status.step() }
+  }
+
+// A file is found exactly when it lies loose in a folder, or the file that holds it has been found
+// and opened.
+pub spec fn is_all_that_shows(is_found: [Bool], trove: Trove, progress: [Progress]) -> Bool {
+  is_found.size == trove.locations.size and every at, location in trove.locations {
+    is_found[at] == match location.inside {
+      none => true
+      some(outer) =>
+        is_found[outer] and progress[trove.locations[outer].document].status.is_opened()
+    }
+  }
+}
+
+fn discover(trove: Trove, progress: [Progress]) -> List<Bool> {
+  proved require progress.size == trove.documents.size
+  claim is_all_that_shows(result, trove, progress)
+
+  var is_found = List<Bool>()
+  for location in trove.locations {
+    is_found.push(match location.inside {
+      none => true
+      some(outer) =>
+        is_found[outer] and progress[trove.locations[outer].document].status.is_opened()
+    })
+  }
+
+  is_found
+}
+
+pub fn Pile.new(take trove: Trove) -> Pile {
+  progress = trove.documents.map(document => Progress.start(document))
+  is_found = discover(trove, progress)
+  Pile { trove: Frozen.of(trove), progress, is_found }
+}
+
+pub fn Pile.status(self, id: Size) -> Status { @progress[id].status }
+
+// Whether a copy of the document has been found in one of these folders.
+pub spec fn Pile.is_known_in(self, id: Int, scope: [Folder]) -> Bool {
+  any at, location in @trove.locations {
+    @is_found[at] and location.document == id and scope.has(location.folder)
+  }
+}
+
+// The documents that are known to be in these folders, each once, in the order of their first copy.
+pub fn Pile.known_in(self, scope: [Folder]) -> List<Size> {
+  claim every id: Size { result.has(id) == @is_known_in(id, scope) }
+  claim every id in result { id < @progress.size }
+  claim result.all_distinct(id => id)
+
+  var known = List<Size>(), is_listed = List.filled(@progress.size, false)
+  for at, location in @trove.locations {
+    invariant every id, listed in is_listed { listed == known.has(id) }
+    invariant every before, seen in @trove.locations[..at] {
+      if @is_found[before] and scope.has(seen.folder) { is_listed[seen.document] }
+    }
+
+    if @is_found[at] and not is_listed[location.document] and scope.has(location.folder) {
+      is_listed[location.document] = true
+      known.push(location.document)
+    }
+  }
+
+  known
+}
+
+pub fn Pile.known(self) -> List<Size> { @known_in(Folder.all) }
+
+// Every place where the document has turned up so far.
+pub fn Pile.locations_of(self, id: Size) -> List<Size> {
+  claim every at, location in @trove.locations {
+    result.has(at) == (@is_found[at] and location.document == id)
+  }
+
+  var found = List<Size>()
+  for at, location in @trove.locations {
+    if @is_found[at] and location.document == id { found.push(at) }
+  }
+
+  found
+}
+
+pub fn Pile.folder_priority(self, folder: Folder) -> Priority {
+  @promotions.get(folder) else :normal
+}
+
+pub fn Pile.set_priority(edit self, folder: Folder, priority: Priority) {
+  @promotions[folder] = priority
+}
+
+// Each document's priority, which is the highest among the folders where it has been found.
+pub fn Pile.priorities(self) -> List<Priority> {
+  claim result.size == @progress.size
+  claim every at, location in @trove.locations {
+    if @is_found[at] {
+      result[location.document].level >= @folder_priority(location.folder).level
+    }
+  }
+
+  claim every id, priority in result {
+    priority == :normal or any at, location in @trove.locations {
+      @is_found[at] and location.document == id and @folder_priority(location.folder) == priority
+    }
+  }
+
+  var highest = List.filled(@progress.size, Priority.normal)
+  for at, location in @trove.locations {
+    priority = @folder_priority(location.folder)
+    if @is_found[at] and priority.level > highest[location.document].level {
+      highest[location.document] = priority
+    }
+  }
+
+  highest
+}
+
+// Gives a minute of work to each of these documents.
+pub fn Pile.work_on(edit self, ids: [Size]) {
+  proved require ids.all_distinct(id => id) and every id in ids { id < @progress.size }
+  claim every id, was in old @progress {
+    @progress[id] == if ids.has(id) { was.after_a_minute(@trove.documents[id]) } else { was }
+  }
+
+  for id in ids {
+    @progress[id] = @progress[id].after_a_minute(@trove.documents[id])
+  }
+
+  @is_found = discover(@trove, @progress)
+}
+
+pub fn Pile.retry(edit self, id: Size) { @progress[id] = @progress[id].after_retry() }
+
+pub fn Pile.is_complete(self, folder: Folder) -> Bool {
+  claim result == every at, location in @trove.locations {
+    if location.folder == folder and @is_found[at] { @status(location.document).is_settled() }
+  }
+
+  @known_in([folder]).all(id => @status(id).is_settled())
+}
+
+// Whether a location is somewhere inside a file that's listed as having failed to open.
+pub spec fn Pile.is_behind_a_failure(self, at: Int) -> Bool {
+  decreases at
+
+  outer = @trove.locations.get(at)?.inside else return false
+  (@is_found[outer] and @progress[@trove.locations[outer].document].status == :failed(:open))
+    or @is_behind_a_failure(outer)
+}
+
+// A complete folder hides no unfinished work. This is about all that's really in it, at any depth,
+// and not only about what has been found.
+pub proof fn nothing_hides_in_a_complete_folder(pile: Pile, at: Size) {
+  require at < pile.trove.locations.size and pile.is_complete(pile.trove.locations[at].folder)
+  decreases at
+  claim if pile.is_found[at] {
+    pile.status(pile.trove.locations[at].document) is :searchable | :failed(_)
+  } else {
+    pile.is_behind_a_failure(at)
+  }
+
+  if pile.trove.locations[at].inside is some(outer) {
+    nothing_hides_in_a_complete_folder(pile, outer)
+  }
+}
