@@ -1,6 +1,7 @@
 // Everything that's in the leak, including what nobody has found yet. A trove never changes once
 // it's built. What the newsroom knows of it is kept in pile.stet.
 import ./folders { Folder, Language }
+import ./words
 
 // A document goes through the stages that it needs, in this order.
 pub table Stage | title: Str   | step: Int {
@@ -59,7 +60,10 @@ pub data Location { document: Size, folder: Folder, inside: Size? }
 pub type Trove {
   pub readonly documents: List<Document> = [],
   pub readonly locations: List<Location> = [],
+  // Each document's name and text, in the form that searches compare.
+  pub readonly words: List<Text> = [],
 }
+  claim @words.size == @documents.size
   claim every location in @locations { location.document < @documents.size }
   claim every at, location in @locations {
     if location.inside is some(outer) { outer < at and @locations[outer].folder == location.folder }
@@ -69,6 +73,7 @@ pub fn Trove.new() -> Trove { Trove {} }
 
 // Returns the document's id. Add a container after its contents, since it names them by their ids.
 pub fn Trove.add(edit self, take document: Document) -> Size {
+  @words.push(words.normalize("{document.name} {document.english} {document.original}"))
   @documents.push(document)
   @documents.size - 1
 }

@@ -1,0 +1,93 @@
+// A search's answer, which always has its blind spot beside its hits.
+import json { Json }
+import ./folders { Folder }
+import ./pile { Pile }
+import ./tally { Tally }
+import ./words
+
+// With no folders chosen, a search covers them all.
+pub data Search { query: Text = "", folders: List<Folder> = [] }
+pub Search is Json
+
+pub fn Search.scope(self) -> List<Folder> {
+  Folder.all.filter(folder => @folders.is_empty() or @folders.has(folder))
+}
+
+pub fn Search.has_words(self) -> Bool { not words.terms(@query).is_empty() }
+
+// Only `answer` can make one of these, so no list of hits comes without its counts.
+pub type Answer {
+  pub readonly hits: List<Size>,
+  // The known documents in the search's folders.
+  pub readonly tally: Tally,
+  // The unread documents that have no copy in those folders.
+  pub readonly unread_elsewhere: Int,
+  is_everywhere: Bool,
+}
+
+pub fn answer(pile: Pile, search: Search) -> Answer {
+  spec in_scope = pile.known_in(search.scope())
+  claim every id: Size {
+    result.hits.has(id)
+      == (pile.is_known_in(id, search.scope())
+        and pile.status(id) == :searchable
+        and words.matches(pile.trove.words[id], words.terms(search.query)))
+  }
+
+  claim result.hits.all_distinct(id => id)
+  claim result.tally.unread == in_scope.count(id => pile.status(id) != :searchable)
+  claim result.tally.unread + result.unread_elsewhere
+    == pile.known().count(id => pile.status(id) != :searchable)
+
+  scope = search.scope()
+  known = pile.known_in(scope)
+  counts = tally.of(pile, known)
+  Answer {
+    hits: hits_among(pile, known, words.terms(search.query)),
+    tally: counts,
+    unread_elsewhere: pile.known().count(id => pile.status(id) != :searchable) - counts.unread,
+    is_everywhere: scope.size == Folder.all.size,
+  }
+}
+
+fn hits_among(pile: Pile, ids: [Size], wanted: [Text]) -> List<Size> {
+  claim if ids.all_distinct(id => id) { result.all_distinct(id => id) }
+
+  ids.filter(id => pile.status(id) == :searchable and words.matches(pile.trove.words[id], wanted))
+}
+
+pub fn Answer.headline(self) -> Text {
+  if @hits.is_empty() { "No hits" } else { @hits.size.with_noun("hit", "hits") }
+}
+
+pub fn Answer.blind_spot(self) -> Text {
+  claim result.starts_with("{@tally.unread.with_commas()} known document")
+
+  count = "{@tally.unread.with_commas()} known document"
+  verb = if @tally.unread == 1 { " remains" } else { "s remain" }
+  place = if @is_everywhere {
+    ""
+  } else {
+    " where it looked, and {@unread_elsewhere.with_commas()} elsewhere"
+  }
+
+  "{count}{verb} unread{place}."
+}
+
+// A search that reports nothing unread has missed nothing. That's so of every copy that's really in
+// its folders, however deep it lies.
+pub proof fn no_blind_spot_means_nothing_is_missed(pile: Pile, search: Search, at: Size) {
+  require at < pile.trove.locations.size and search.scope().has(pile.trove.locations[at].folder)
+  decreases at
+
+  spec id = pile.trove.locations[at].document
+  claim if answer(pile, search) returns given and given.tally.unread == 0 {
+    pile.is_found[at]
+      and pile.status(id) == :searchable
+      and given.hits.has(id) == words.matches(pile.trove.words[id], words.terms(search.query))
+  }
+
+  if pile.trove.locations[at].inside is some(outer) {
+    no_blind_spot_means_nothing_is_missed(pile, search, outer)
+  }
+}

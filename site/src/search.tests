@@ -1,0 +1,27 @@
+import ./helpers { names, practice_pile, settle, settle_all }
+
+test "before anything is read, a search finds nothing and says why" {
+  given = answer(practice_pile(), Search { query: "Halcyon" })
+  expect given.headline() == "No hits"
+  expect given.blind_spot() == "8 known documents remain unread."
+  expect given.tally
+    == Tally { searchable: 0, failed: 0, waiting: [4, 3, 0, 1], unopened: 4, unread: 8 }
+}
+
+test "a duplicate is one hit, in either language, and failed files still count as unread" {
+  var pile = practice_pile()
+  settle_all(edit pile)
+  given = answer(pile, Search { query: "halcyon" })
+  expect names(pile, given.hits) == ["ledger.xlsx", "contrato.tif"]
+  expect given.blind_spot() == "3 known documents remain unread."
+  expect names(pile, answer(pile, Search { query: "dolar" }).hits) == ["contrato.tif"]
+  expect answer(pile, Search { query: "sludge" }).hits.is_empty()
+}
+
+test "a search of some folders counts what's unread in them, and the rest apart" {
+  var pile = practice_pile()
+  settle(edit pile, ["contrato.tif"])
+  given = answer(pile, Search { query: "Halcyon", folders: [:panama_mail] })
+  expect given.hits.is_empty()
+  expect given.blind_spot() == "1 known document remains unread where it looked, and 6 elsewhere."
+}

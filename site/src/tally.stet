@@ -1,0 +1,38 @@
+// Counts of some known documents, by how far they've come.
+import ./pile { Pile }
+import ./trove { Stage }
+
+pub data Tally {
+  searchable: Size,
+  failed: Size,
+  // By stage, in order.
+  waiting: List<Size>,
+  // The unread files that may hold others, which no count of known documents can include.
+  unopened: Size,
+  unread: Size,
+}
+
+pub fn of(pile: Pile, ids: [Size]) -> Tally {
+  claim result.searchable == ids.count(id => pile.status(id) == :searchable)
+  claim result.unread == ids.count(id => pile.status(id) != :searchable)
+  claim result.known() == ids.size
+
+  searchable = ids.count(id => pile.status(id) == :searchable)
+  Tally {
+    searchable,
+    failed: ids.count(id => pile.status(id) is :failed(_)),
+    waiting: Stage.all.map(stage => ids.count(id => pile.status(id) == :waiting(stage))),
+    unopened: ids.count(id => not pile.status(id).is_opened()),
+    unread: ids.size - searchable,
+  }
+}
+
+pub fn Tally.known(self) -> Int { @searchable + @unread }
+
+// Rounds down, so that 100% is never shown while something is missing.
+pub fn percent(part: Size, whole: Int) -> Int {
+  claim if whole > 0 and part < whole { result < 100 }
+  claim if whole > 0 { result * whole <= 100 * part < (result + 1) * whole }
+
+  if whole <= 0 { 0 } else { 100 * part / whole }
+}

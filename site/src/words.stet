@@ -1,0 +1,66 @@
+// What it means for a query to match some text. Case, accents and punctuation are ignored, and each
+// of the query's words has to begin some word of the text.
+import text_search
+
+// Returns the text's words, each with a space before it.
+pub fn normalize(text: Str) -> Text { terms(text).join("") }
+
+// Each term keeps its leading space, so that "port" doesn't match "report".
+pub fn terms(query: Str) -> List<Text> {
+  runs(text_search.fold(query)).filter(run => run.is_word).map(run => " {run.text}")
+}
+
+pub fn matches(normalized: Str, wanted: [Text]) -> Bool {
+  not wanted.is_empty() and wanted.all(term => normalized.contains(term))
+}
+
+// A word, or what lies between two words.
+type Run { text: Text, is_word: Bool }
+
+fn runs(text: Str) -> List<Run> {
+  var found = List<Run>()
+  for c in text.chars {
+    is_word = is_in_word(c)
+    if found.last()?.is_word != is_word { found.push(Run { text: "", is_word }) }
+    found[found.size - 1].text.push_char(c)
+  }
+
+  found
+}
+
+// Beyond ASCII, everything counts as a letter apart from Latin-1's signs and the general
+// punctuation.
+fn is_in_word(c: Char) -> Bool {
+  c is 'a'..='z' | 'A'..='Z' | '0'..='9' or (c >= 'À' and c is not '\u{2000}'..='\u{206f}')
+}
+
+pub data Piece { text: Text, is_match: Bool }
+
+// Cuts the text into pieces, so that the words which the query finds can be highlighted.
+pub fn highlight(text: Str, query: Str) -> List<Piece> {
+  wanted = terms(query)
+  var pieces = List<Piece>()
+  for run in runs(text) {
+    word = normalize(run.text)
+    is_match = wanted.any(term => word.starts_with(term))
+    if pieces.last()?.is_match != is_match { pieces.push(Piece { text: "", is_match }) }
+    pieces[pieces.size - 1].text.add(run.text)
+  }
+
+  pieces
+}
+
+test "words match at their start, in any order, whatever their case and accents" {
+  text = normalize("L’équipage du report-12.pdf")
+  for query in ["EQUIPAGE", "pdf équi", "“report” 12"] { expect matches(text, terms(query)) }
+  for query in ["port", "equipage cargo", "", " ?! "] { expect not matches(text, terms(query)) }
+}
+
+test "highlighting marks whole words" {
+  pieces = highlight("Le récif, les récifs.", "recif")
+  expect pieces.filter(piece => piece.is_match).map(piece => copy piece.text) == ["récif", "récifs"]
+}
+
+test "highlighting loses none of the text" (text: Text, query: Text) {
+  expect highlight(text, query).map(piece => copy piece.text).join("") == text
+}
