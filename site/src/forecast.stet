@@ -1,0 +1,164 @@
+// Estimates what the unopened files hold, from what opened ones yielded in similar folders. It
+// never looks at a location that hasn't been found.
+import ./folders { Family, Folder }
+import ./pile { Pile }
+import ./progress { Status }
+import ./trove { Document, Kind, Stage }
+
+// A number of documents, and the minutes that they need at each stage.
+data Load { documents: F64 = 0.0, minutes: [F64; 4] = [0.0; 4] }
+
+fn Load.add(edit self, other: Load, times: F64) {
+  @documents += other.documents * times
+  for step in 0..4 { @minutes[step] += other.minutes[step] * times }
+}
+
+// What's been seen of one kind of container. A duplicate isn't new work, so it isn't counted.
+data Sample {
+  opened: Int = 0,
+  unopened: Int = 0,
+  directly_inside: Load = Load {},
+  kinds_inside: Map<Kind, Int> = Map(),
+}
+
+// The key's family is none for the sample that pools every folder.
+type Samples = Map<(Family?, Kind), Sample>
+
+pub table Basis | label: Str {
+  similar       | "Similar folders"
+  other         | "Other folders"
+  nothing       | "Nothing to go by yet"
+}
+
+// One line of the estimate, for one kind of container in one family of folders.
+pub data Guess {
+  family: Family,
+  kind: Kind,
+  opened: Int,
+  unopened: Int,
+  basis: Basis,
+  // The new documents that one of them is expected to hold, at any depth.
+  average: F64,
+  documents: Int,
+}
+
+pub type Forecast {
+  pub readonly guesses: List<Guess>,
+  // By stage, for both the known documents and the expected ones.
+  pub readonly minutes: List<Int>,
+  samples: Samples,
+}
+
+pub fn of(pile: Pile) -> Forecast {
+  samples = take_samples(pile)
+  var guesses = List<Guess>(), hidden = Load {}
+  for family in Family.all {
+    for kind in Kind.all {
+      sample = samples.get((family, kind)) else continue
+      one = expected_inside(samples, family, kind)
+      hidden.add(one, F64(sample.unopened))
+      guesses.push(Guess {
+        family,
+        kind,
+        opened: sample.opened,
+        unopened: sample.unopened,
+        basis: basis_for(samples, family, kind),
+        average: one.documents,
+        documents: nearest(one.documents * F64(sample.unopened)),
+      })
+    }
+  }
+
+  known = pile.known()
+  minutes = Stage.all.map(stage => {
+    known.sum(id => pile.progress[id].minutes_left(pile.trove.documents[id], stage))
+      + nearest(hidden.minutes[stage.step])
+  })
+
+  Forecast { guesses, minutes, samples }
+}
+
+// Each document counts once, in the first place where it's been found.
+fn take_samples(pile: Pile) -> Samples {
+  var samples: Samples = Map(), is_counted = List.filled(pile.progress.size, false)
+  for at, location in pile.trove.locations {
+    if not pile.is_found[at] or is_counted[location.document] { continue }
+    is_counted[location.document] = true
+    document = pile.trove.documents[location.document]
+    for family in [some(location.folder.family), none] {
+      if document.kind.is_container() {
+        samples.get_or_insert((family, document.kind), Sample {})
+          .count(pile.status(location.document))
+      }
+
+      outer = location.inside else continue
+      holder = pile.trove.documents[pile.trove.locations[outer].document]
+      samples.get_or_insert((family, holder.kind), Sample {}).add_inside(document)
+    }
+  }
+
+  samples
+}
+
+// A file that failed to open is left out, since it will yield nothing unless it's retried.
+fn Sample.count(edit self, status: Status) {
+  if status.is_opened() { @opened += 1 }
+  if status == :waiting(:open) { @unopened += 1 }
+}
+
+fn Sample.add_inside(edit self, document: Document) {
+  @kinds_inside.get_or_insert(document.kind, 0) += 1
+  @directly_inside.documents += 1.0
+  for stage in Stage.all {
+    @directly_inside.minutes[stage.step] += F64(document.minutes_at(stage))
+  }
+}
+
+fn basis_for(samples: Samples, family: Family, kind: Kind) -> Basis {
+  if (samples.get((family, kind))?.opened else 0) > 0 { return :similar }
+  if (samples.get((none, kind))?.opened else 0) > 0 { :other } else { :nothing }
+}
+
+// The average of what lies directly inside, plus what that is expected to hold in turn. This ends
+// because a kind only holds later kinds.
+fn expected_inside(samples: Samples, family: Family, kind: Kind) -> Load {
+  source: Family? = match basis_for(samples, family, kind) {
+    :similar => family
+    :other => none
+    :nothing => return Load {}
+  }
+
+  sample = samples[(source, kind)]
+  share = 1.0 / F64(sample.opened)
+  var load = Load {}
+  load.add(sample.directly_inside, share)
+  for inner, count in sample.kinds_inside {
+    load.add(expected_inside(samples, family, inner), F64(count) * share)
+  }
+
+  load
+}
+
+fn nearest(amount: F64) -> Int { amount.round().to_int() else panic("an estimate is finite") }
+
+// The documents that are expected to turn up in the whole trove.
+pub fn Forecast.hidden(self) -> Int { @guesses.sum(guess => guess.documents) }
+
+// While this isn't 0, the estimate leaves some files out, and is too low.
+pub fn Forecast.unguessable(self) -> Int {
+  @guesses.sum(guess => if guess.basis == :nothing { guess.unopened } else { 0 })
+}
+
+// The documents that are expected to turn up in one folder. It's none if the folder has an
+// unopened file that there's nothing to compare with.
+pub fn Forecast.hidden_in(self, pile: Pile, folder: Folder) -> Int? {
+  var documents = 0.0
+  for id in pile.known_in([folder]) {
+    if pile.status(id) != :waiting(:open) { continue }
+    kind = pile.trove.documents[id].kind
+    if basis_for(@samples, folder.family, kind) == :nothing { return none }
+    documents += expected_inside(@samples, folder.family, kind).documents
+  }
+
+  nearest(documents)
+}
