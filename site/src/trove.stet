@@ -4,11 +4,11 @@ import ./folders { Folder, Language }
 import ./words
 
 // A document goes through the stages that it needs, in this order.
-pub table Stage | title: Str   | step: Int {
-  open          | "Open"       | 0
-  scan          | "Read scans" | 1
-  translate     | "Translate"  | 2
-  index         | "Index"      | 3
+pub table Stage | title: Str   | waiting: Str   | step: Int {
+  open          | "Open"       | "To open"      | 0
+  scan          | "Read scans" | "To read"      | 1
+  translate     | "Translate"  | "To translate" | 2
+  index         | "Index"      | "To index"     | 3
 }
 
 // A kind of file only ever holds kinds that are listed after it.

@@ -1,0 +1,59 @@
+// The state of the console, and the controls that change it.
+import ./forecast
+import ./invent
+import ./practice
+import ./shift { Shift }
+import ./tally
+
+// A full-size trove opens this far in, so that there's something to see and to estimate from.
+const head_start_minutes = 130
+
+pub table Speed | label: Str | pause: Duration | minutes: Int {
+  slow          | "1×"       | 400ms           | 1
+  brisk         | "4×"       | 200ms           | 2
+  fast          | "16×"      | 200ms           | 8
+}
+
+pub var shift = invented_shift(1)
+pub var is_paused = false
+pub var speed = Speed.slow
+
+pub live pile = @shift.pile
+pub live totals = tally.of(@pile, @pile.known())
+pub live outlook = forecast.of(@pile)
+pub live is_anyone_busy = @shift.is_anyone_busy()
+pub live is_finished = @totals.unread == @totals.failed
+
+fn invented_shift(seed: Int) -> Shift {
+  var started = Shift(invent.trove(seed))
+  started.advance(head_start_minutes)
+  started
+}
+
+task run_the_clock {
+  run while not @is_paused and @is_anyone_busy
+  restart on @speed
+
+  loop {
+    await sleep(@speed.pause)
+    @shift.advance(@speed.minutes)
+  }
+}
+
+pub fn toggle_pause() { @is_paused = not @is_paused }
+
+pub fn run_at(speed: Speed) { (@speed, @is_paused) = (speed, false) }
+
+pub fn step() {
+  @is_paused = true
+  @shift.advance(1)
+}
+
+pub fn start_new_trove() {
+  (@shift, @is_paused) = (invented_shift(Random.below(1_000_000)), false)
+}
+
+// The practice trove would be over in seconds, so it starts paused.
+pub fn start_practice() {
+  (@shift, @is_paused, @speed) = (Shift(practice.trove()), true, :slow)
+}

@@ -1,0 +1,22 @@
+// Steps that the page tests share.
+import test_tabs { BrowserTab, css, open_tab, wait }
+
+// The practice trove, paused at its first minute. practice.stet has a map of it.
+pub fn open_practice() -> BrowserTab {
+  tab = open_tab("/")
+  tab.click("Start over")
+  tab.click("With a tiny practice trove")
+  tab
+}
+
+pub fn step(tab: BrowserTab, minutes: Int) {
+  for _ in 0..minutes { tab.click("Step one minute") }
+}
+
+// Runs the practice trove until nobody has anything to do.
+pub fn run_out(tab: BrowserTab) {
+  tab.click("16×")
+  wait(5s)
+}
+
+pub fn text(tab: BrowserTab, selector: Str) -> Text { tab.texts(css(selector)).join(" | ") }
