@@ -1,5 +1,6 @@
 // A newsroom's console for working through a leak, which always says how much it can't see yet.
 import widgets/tooltips
+import ./growth { Growth }
 import ./masthead { Masthead }
 import ./overview { Overview }
 
@@ -7,7 +8,7 @@ view Page() {
   <div class="console">
     <Masthead/>
     <main>
-      <Overview/>
+      <div class="summary"><Overview/><Growth/></div>
     </main>
     <tooltips.Tooltips/>
   </div>

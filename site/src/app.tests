@@ -34,3 +34,19 @@ test "the overview counts each document once, by how far it has come" {
   expect text(tab, ".caveat") == "1 file is still unopened, and may hold more."
   expect tab.is_disabled("Step one minute")
 }
+
+test "the chart's lines end at the searchable, known and estimated totals" {
+  tab = open_practice()
+  step(tab, 8)
+
+  // The axes run to 30 minutes and 20 documents, and the totals are 5, 12 and 14.
+  expect text(tab, ".growth .tick") == "0 | 10 | 20 | Mon 08:00 | Mon 08:30"
+  expect points(tab, "polygon.searchable").ends_with(" 72.0,90.0 72.0,120")
+  expect points(tab, "polygon.known").starts_with("0,120 0.0,72.0 9.0,72.0 18.0,72.0 27.0,60.0 ")
+  expect points(tab, "polygon.known").ends_with(" 72.0,48.0 72.0,120")
+  expect points(tab, "polyline.expected").ends_with(" 72.0,36.0")
+}
+
+fn points(tab: test_tabs.BrowserTab, selector: Str) -> Text {
+  tab.attribute(css(selector), "points") else ""
+}

@@ -21,6 +21,7 @@ pub var speed = Speed.slow
 pub live pile = @shift.pile
 pub live totals = tally.of(@pile, @pile.known())
 pub live outlook = forecast.of(@pile)
+pub live reading = @shift.reading()
 pub live is_anyone_busy = @shift.is_anyone_busy()
 pub live is_finished = @totals.unread == @totals.failed
 
