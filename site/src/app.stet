@@ -3,12 +3,14 @@ import widgets/tooltips
 import ./growth { Growth }
 import ./masthead { Masthead }
 import ./overview { Overview }
+import ./wall { Wall }
 
 view Page() {
   <div class="console">
     <Masthead/>
     <main>
       <div class="summary"><Overview/><Growth/></div>
+      <Wall/>
     </main>
     <tooltips.Tooltips/>
   </div>

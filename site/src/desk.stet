@@ -1,4 +1,5 @@
 // The state of the console, and the controls that change it.
+import ./folders { Folder, Priority }
 import ./forecast
 import ./invent
 import ./practice
@@ -19,6 +20,7 @@ pub var is_paused = false
 pub var speed = Speed.slow
 
 pub live pile = @shift.pile
+pub live is_practice = @pile.progress.size < 100
 pub live totals = tally.of(@pile, @pile.known())
 pub live outlook = forecast.of(@pile)
 pub live reading = @shift.reading()
@@ -48,6 +50,10 @@ pub fn run_at(speed: Speed) { (@speed, @is_paused) = (speed, false) }
 pub fn step() {
   @is_paused = true
   @shift.advance(1)
+}
+
+pub fn set_priority(folder: Folder, priority: Priority) {
+  @shift.pile.set_priority(folder, priority)
 }
 
 pub fn start_new_trove() {

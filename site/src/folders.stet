@@ -36,3 +36,11 @@ pub table Priority | label: Str | level: Int {
   high             | "High"     | 1
   urgent           | "Urgent"   | 2
 }
+
+pub fn Priority.higher(self) -> Priority {
+  if self == :normal { :high } else { :urgent }
+}
+
+pub fn Priority.lower(self) -> Priority {
+  if self == :urgent { :high } else { :normal }
+}

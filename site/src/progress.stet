@@ -11,6 +11,15 @@ pub fn Status.is_opened(self) -> Bool { self is not (:waiting(:open) | :failed(:
 
 pub fn Status.is_settled(self) -> Bool { self is :searchable | :failed(_) }
 
+// The name of the status's color in the style sheet.
+pub fn Status.tone(self) -> Text {
+  match self {
+    :waiting(stage) => stage.name
+    :failed(_) => "failed"
+    :searchable => "searchable"
+  }
+}
+
 // How many stages are behind the document.
 pub fn Status.step(self) -> Int {
   match self {

@@ -1,0 +1,85 @@
+// The wall of folders, each drawn with a tile for every document that it's known or expected to
+// hold.
+import icons { Icon }
+import ./desk
+import ./folders { Folder, Priority }
+import ./mosaic
+import ./tally { Tally }
+
+pub view Wall() {
+  // The practice trove leaves most folders empty.
+  live used = Folder.all.filter(folder => not desk.pile.known_in([folder]).is_empty())
+
+  <ul class="wall">
+    for folder in @used { <FolderCard folder={folder}/> }
+  </ul>
+}
+
+view FolderCard(folder: Folder) {
+  live known = desk.pile.known_in([folder])
+  live counts = tally.of(desk.pile, @known)
+  live hidden = desk.outlook.hidden_in(desk.pile, folder)
+  live is_complete = desk.pile.is_complete(folder)
+  live priority = desk.pile.folder_priority(folder)
+
+  <li class="folder" data-folder={folder.name} data-priority={@priority.name}>
+    <header>
+      <h3>{folder.title}</h3>
+      <PriorityButtons folder={folder} priority={@priority}/>
+    </header>
+    <Tiles folder={folder} known={@known} hidden={@hidden else 0}/>
+    <p class="counts">
+      <span>"{@counts.searchable} of {@counts.known()} searchable"</span>
+      if @counts.failed > 0 { <span class="danger">"{@counts.failed} failed"</span> }
+    </p>
+    <p class="outlook" class.complete={@is_complete}>
+      if @is_complete {
+        <Icon name={icons.check}/>"Complete"
+      } else {
+        {outlook_text(@counts, @hidden)}
+      }
+      if @priority != :normal { <span class="level">{@priority.label}</span> }
+    </p>
+  </li>
+}
+
+fn outlook_text(counts: Tally, hidden: Int?) -> Text {
+  expected = hidden else return "Size unknown"
+  if expected > 0 { return "About {expected} more inside" }
+  "{counts.unread - counts.failed} to go"
+}
+
+view PriorityButtons(folder: Folder, priority: Priority) {
+  <button
+    class="ghost icon small"
+    aria-label="Demote {folder.title}"
+    data-tip="Demote"
+    disabled={priority == :normal}
+    on.click={desk.set_priority(folder, priority.lower())}
+  >
+    <Icon name={icons.arrow_down}/>
+  </button>
+  <button
+    class="icon small"
+    aria-label="Promote {folder.title}"
+    data-tip="Promote"
+    disabled={priority == :urgent}
+    on.click={desk.set_priority(folder, priority.higher())}
+  >
+    <Icon name={icons.arrow_up}/>
+  </button>
+}
+
+view Tiles(folder: Folder, known: List<Size>, hidden: Int) {
+  live tones = known.map(id => desk.pile.status(id).tone()) + List.filled(hidden, "expected")
+  live grid = mosaic.grid_for(@tones.size, if desk.is_practice { 3 } else { 14 })
+
+  <svg
+    class="tiles"
+    viewBox="0 0 {@grid.columns} {@grid.rows}"
+    role="img"
+    aria-label="The documents in {folder.title}"
+  >
+    for tone, path in @grid.paths(@tones) key tone { <path data-tone={tone} d={path}/> }
+  </svg>
+}
