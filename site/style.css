@@ -16,6 +16,7 @@
 
 body { background: var(--paper); font-variant-numeric: tabular-nums }
 h1, h2, h3, p, dl, dd, figure { margin: 0 }
+h1, h2, h3 { font-family: var(--font-heading) }
 
 /* A document's state has the same color wherever it's shown. */
 [data-tone=searchable] { --tone: var(--searchable) }

@@ -3,6 +3,7 @@ import widgets/tooltips
 import ./growth { Growth }
 import ./masthead { Masthead }
 import ./overview { Overview }
+import ./pipeline { Pipeline }
 import ./wall { Wall }
 
 view Page() {
@@ -10,6 +11,7 @@ view Page() {
     <Masthead/>
     <main>
       <div class="summary"><Overview/><Growth/></div>
+      <Pipeline/>
       <Wall/>
     </main>
     <tooltips.Tooltips/>

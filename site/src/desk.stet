@@ -1,10 +1,13 @@
 // The state of the console, and the controls that change it.
+import extra/sortable
 import ./folders { Folder, Priority }
 import ./forecast
 import ./invent
 import ./practice
 import ./shift { Shift }
+import ./staffing
 import ./tally
+import ./trove { Stage }
 
 // A full-size trove opens this far in, so that there's something to see and to estimate from.
 const head_start_minutes = 130
@@ -54,6 +57,22 @@ pub fn step() {
 
 pub fn set_priority(folder: Folder, priority: Priority) {
   @shift.pile.set_priority(folder, priority)
+}
+
+pub fn move_worker(move: sortable.Move<Text>) {
+  move.apply(edit @shift.workers, worker => copy worker.name)
+  if edit @shift.workers.first_where(worker => worker.name == move.id) is some(worker) {
+    worker.stage = Stage.all[move.to.list]
+  }
+}
+
+pub fn reinforce(stage: Stage) {
+  minutes = copy @outlook.minutes
+  staffing.reinforce(edit @shift.workers, stage, minutes)
+}
+
+pub fn balance_workers() {
+  @shift.workers = staffing.balanced(@shift.workers, @outlook.minutes)
 }
 
 pub fn start_new_trove() {

@@ -42,7 +42,7 @@ fn Inventor.contents_of(edit self, kind: Kind) -> List<Size> {
     (:mailbox, _) => @several(:email, 10, 26)
     (:email, _) if @rng.chance(0.06) => @several(:archive, 1, 1)
     (:email, _) if @rng.chance(0.4) => @attachments(1, 2)
-    (:archive, :paper) => @several(:scan, 12, 30)
+    (:archive, :paper) => @several(:scan, 22, 46)
     (:archive, :drive) => @attachments(5, 18)
     (:archive, _) => @attachments(2, 7)
     else => []

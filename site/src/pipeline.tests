@@ -1,0 +1,41 @@
+import test_tabs { BrowserTab, css, wait }
+import ./steps { open_practice, run_out, step, text }
+
+with test_tabs
+
+fn team(tab: BrowserTab, tone: Str) -> Text { text(tab, ".stage[data-tone={tone}] .worker") }
+
+test "each stage shows its queue, its time and who is idle" {
+  tab = open_practice()
+
+  // The stages have 22, 8, 2 and 8 minutes of work, and three workers each.
+  expect tab.texts(css(".work")) == [
+    "4 waiting, about 8 min in all",
+    "3 waiting, about 3 min in all",
+    "0 waiting, about 1 min in all",
+    "1 waiting, about 3 min in all",
+  ]
+  expect text(tab, ".finish") == "At least 8 min to go, which is Mon 08:08."
+  expect text(tab, ".current") == "voss.mbox | contrato.tif | Idle | budget.xlsx"
+  expect text(tab, ".worker.idle") == "Gus | Hal | Ida | Kit | Lu"
+}
+
+test "a worker who's dragged to another stage works there" {
+  tab = open_practice()
+  tab.drag(css(".team li", text: "Lu"), css(".team li", text: "Bo"))
+  expect team(tab, "index") == "Jo | Kit" and team(tab, "open").contains("Lu")
+  step(tab, 8)
+  expect text(tab, "[data-folder=panama_mail] .counts") == "0 of 2 searchable"
+}
+
+test "with nobody on a stage the clock stops and says why, until the workers are balanced" {
+  tab = open_practice()
+  for _ in 0..9 { tab.click("Add a worker to Open") }
+  expect tab.is_disabled("Add a worker to Open")
+  run_out(tab)
+  expect text(tab, ".finish").starts_with("This won’t finish until someone is on")
+  expect text(tab, ".clock, .share") == "Mon 08:09 | 0%"
+  tab.click("Balance workers")
+  wait(5s)
+  expect text(tab, ".finish, .share") == "76% | Nothing is waiting."
+}

@@ -1,0 +1,54 @@
+// How long the work will take with the workers where they are, and where they'd be of more use.
+// In each function, `minutes` is the work that remains at each stage, in order.
+import ./crew { Worker, headcount }
+import ./trove { Stage }
+
+// The time that a stage's own workers need. It's none if there's work and nobody to do it.
+pub fn time_at(stage: Stage, workers: [Worker], minutes: [Int]) -> Int? {
+  work = minutes[stage.step]
+  hands = headcount(workers, stage)
+  if work == 0 { return 0 }
+  if hands == 0 { none } else { work.ceil_div(hands) }
+}
+
+// The stages run side by side, so the whole job takes at least as long as this one does.
+pub fn slowest(workers: [Worker], minutes: [Int]) -> Stage {
+  Stage.all.max_by(stage => time_at(stage, workers, minutes) else Int.max_value()) else :open
+}
+
+// Moves one worker to a stage, from the one that would still finish soonest without them.
+pub fn reinforce(edit workers: List<Worker>, stage: Stage, minutes: [Int]) {
+  claim workers.size == old workers.size
+  claim every at, worker in workers { worker.name == (old workers)[at].name }
+
+  donors = Stage.all.filter(other => other != stage and headcount(workers, other) > 0)
+  donor = donors.min_by(other => time_with_one_fewer(other, workers, minutes)) else return
+  if workers.find_last_where(worker => worker.stage == donor) is some(at) {
+    workers[at].stage = stage
+  }
+}
+
+fn time_with_one_fewer(stage: Stage, workers: [Worker], minutes: [Int]) -> Int {
+  work = minutes[stage.step]
+  hands = headcount(workers, stage) - 1
+  if hands > 0 { work.ceil_div(hands) } else if work == 0 { 0 } else { Int.max_value() }
+}
+
+// Shares the workers out by the work that remains. Every stage keeps one, since a retry or a wrong
+// estimate can bring work to any of them.
+pub fn balanced(workers: [Worker], minutes: [Int]) -> List<Worker> {
+  var wanted = [1; 4]
+  for _ in 4..workers.size {
+    neediest = Stage.all.max_by(stage => minutes[stage.step] * 1000 / wanted[stage.step]) else break
+    wanted[neediest.step] += 1
+  }
+
+  var moved = workers.list()
+  for at in reverse 0..moved.size {
+    if headcount(moved, moved[at].stage) <= wanted[moved[at].stage.step] { continue }
+    short = Stage.all.first_where(stage => headcount(moved, stage) < wanted[stage.step]) else break
+    moved[at].stage = short
+  }
+
+  moved
+}
