@@ -26,6 +26,11 @@ h1, h2, h3 { font-family: var(--font-heading) }
 [data-tone=index] { --tone: light-dark(#78b4e3, #5b9bd5) }
 [data-tone=failed] { --tone: light-dark(#d92d20, #ff6257) }
 [data-tone=expected] { --tone: var(--expected) }
+[data-tone=hit] { --tone: light-dark(#ffc300, var(--highlighter)) }
+[data-tone=miss] { --tone: light-dark(#e6ebe7, #2f3835) }
+[data-tone=unread] { --tone: var(--unread) }
+
+mark { border-radius: 2px; background: var(--highlighter); color: #24211d }
 
 .console { max-width: 1600px; margin: 0 auto; padding: 0 28px 48px }
 

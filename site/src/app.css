@@ -1,5 +1,20 @@
-main { display: grid; grid-template-columns: minmax(0, 1fr); gap: 18px; padding-top: 14px }
-.summary { display: grid; grid-template-columns: minmax(0, 8fr) minmax(0, 5fr); gap: 12px 28px }
+main {
+  display: grid;
+  grid-template:
+    "summary search" auto
+    "pipeline search" auto
+    "records search" 1fr
+    / minmax(0, 1fr) 372px;
+  gap: 16px 28px;
+  padding-top: 14px;
+}
+
+.summary { grid-area: summary; display: grid; grid-template-columns: minmax(0, 8fr) minmax(0, 5fr); gap: 12px 24px }
+.records { grid-area: records }
+
+@media (max-width: 1100px) {
+  main { grid-template: "summary" "pipeline" "search" "records" / minmax(0, 1fr) }
+}
 
 @media (max-width: 800px) {
   .summary { grid-template-columns: minmax(0, 1fr) }

@@ -4,6 +4,7 @@ import ./growth { Growth }
 import ./masthead { Masthead }
 import ./overview { Overview }
 import ./pipeline { Pipeline }
+import ./search_panel { SearchPanel }
 import ./wall { Wall }
 
 view Page() {
@@ -11,8 +12,9 @@ view Page() {
     <Masthead/>
     <main>
       <div class="summary"><Overview/><Growth/></div>
+      <SearchPanel/>
       <Pipeline/>
-      <Wall/>
+      <div class="records"><Wall/></div>
     </main>
     <tooltips.Tooltips/>
   </div>

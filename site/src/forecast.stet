@@ -149,16 +149,27 @@ pub fn Forecast.unguessable(self) -> Int {
   @guesses.sum(guess => if guess.basis == :nothing { guess.unopened } else { 0 })
 }
 
-// The documents that are expected to turn up in one folder. It's none if the folder has an
-// unopened file that there's nothing to compare with.
-pub fn Forecast.hidden_in(self, pile: Pile, folder: Folder) -> Int? {
-  var documents = 0.0
-  for id in pile.known_in([folder]) {
-    if pile.status(id) != :waiting(:open) { continue }
-    kind = pile.trove.documents[id].kind
-    if basis_for(@samples, folder.family, kind) == :nothing { return none }
-    documents += expected_inside(@samples, folder.family, kind).documents
+// The documents that are expected to turn up in some folders. It's none if they have an unopened
+// file that there's nothing to compare with.
+pub fn Forecast.hidden_in(self, pile: Pile, scope: [Folder]) -> Int? {
+  var documents = 0
+  for (family, kind), count in unopened_in(pile, scope) {
+    if basis_for(@samples, family, kind) == :nothing { return none }
+    documents += nearest(expected_inside(@samples, family, kind).documents * F64(count))
   }
 
-  nearest(documents)
+  documents
+}
+
+fn unopened_in(pile: Pile, scope: [Folder]) -> Map<(Family, Kind), Int> {
+  var counts = Map<(Family, Kind), Int>(), counted = Set<Size>()
+  for at, location in pile.trove.locations {
+    id = location.document
+    if pile.status(id) != :waiting(:open) or not pile.is_found[at] { continue }
+    if counted.has(id) or not scope.has(location.folder) { continue }
+    counted.add(id)
+    counts.get_or_insert((location.folder.family, pile.trove.documents[id].kind), 0) += 1
+  }
+
+  counts
 }

@@ -6,8 +6,8 @@ import ./trove { Trove }
 test "with nothing opened, the estimate admits that it has nothing to go by" {
   pile = practice_pile()
   expect (of(pile).hidden(), of(pile).unguessable()) == (0, 4)
-  expect of(pile).hidden_in(pile, :chairman) is none
-  expect of(pile).hidden_in(pile, :lisbon_files) == 0
+  expect of(pile).hidden_in(pile, [:chairman]) is none
+  expect of(pile).hidden_in(pile, [:lisbon_files]) == 0
   expect of(pile).minutes == [8 + 8 + 3 + 3, 4 + 2 + 2, 2, 8]
 }
 
@@ -17,8 +17,8 @@ test "an unopened mailbox is expected to hold what a similar one did, at every d
 
   // The mailbox gave two emails, a zip file and its two files. The drive has opened no zip file
   // of its own, so its locked one is judged by that same zip file.
-  expect of(pile).hidden_in(pile, :panama_mail) == 5
-  expect of(pile).hidden_in(pile, :finance) == 2
+  expect of(pile).hidden_in(pile, [:panama_mail]) == 5
+  expect of(pile).hidden_in(pile, [:finance]) == 2
   expect of(pile).hidden() == 7
   expect of(pile).guesses.map(guess => guess.basis) == [:similar, :similar, :similar, :other]
 
@@ -57,6 +57,7 @@ test "four hours in, the estimated total is within a fifth of the real one" {
   var pile = Pile(invent.trove(each(1..=4)))
   for _ in 0..240 { crew.work_a_minute(edit pile, crew.starting_crew()) }
   real = pile.trove.documents.size
+  expect of(pile).hidden_in(pile, Folder.all) == of(pile).hidden()
   expect pile.known().size * 5 < real * 4
   expect (pile.known().size + of(pile).hidden() - real).abs() * 5 < real
 }

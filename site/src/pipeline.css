@@ -1,3 +1,4 @@
+.pipeline { grid-area: pipeline }
 .pipeline > header { display: flex; flex-wrap: wrap; align-items: center; gap: 4px 12px; margin-bottom: 8px }
 h2 { font: 700 1.15rem var(--font-heading) }
 .finish { margin-right: auto; color: var(--muted-foreground) }

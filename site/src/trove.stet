@@ -53,6 +53,11 @@ pub fn Document.minutes_at(self, stage: Stage) -> Int {
   }
 }
 
+// The sentence that best shows why a query finds the document, in English if that has one.
+pub fn Document.excerpt(self, query: Str) -> Text {
+  words.sentence_with(@english, query) else words.sentence_with(@original, query) else copy @english
+}
+
 // One copy of a document. `inside` is the location of the file that holds it, if any does.
 pub data Location { document: Size, folder: Folder, inside: Size? }
 

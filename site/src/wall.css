@@ -10,6 +10,12 @@
 .folder { padding: 8px 12px 10px; border: 1px solid var(--rule); border-radius: 8px; background: var(--card) }
 .folder[data-priority=high] { border-color: var(--unread) }
 .folder[data-priority=urgent] { border-color: var(--unread); box-shadow: 0 0 0 1.5px var(--unread) }
+.folder.left-out .tiles { filter: grayscale(1); opacity: 0.15 }
+.folder.left-out { background: none; color: var(--muted-foreground) }
+
+.key { display: flex; flex-wrap: wrap; gap: 2px 14px; margin-bottom: 10px; font-size: 0.85rem; overflow-wrap: anywhere }
+.key span::before { content: ""; display: inline-block; width: 10px; height: 10px; margin-right: 5px; background: var(--tone); outline: 1px solid var(--rule) }
+.key [data-tone=expected]::before { border-radius: 50%; outline: 0; scale: 0.45 }
 
 header { display: flex; align-items: center; gap: 2px; margin: 0 -4px 6px 0 }
 h3 { flex: 1; font-size: 1.05rem; line-height: 1.1 }
@@ -18,6 +24,7 @@ header button.ghost:disabled { visibility: hidden }
 .tiles { display: block; width: 100%; margin-bottom: 6px }
 .tiles path { fill: none; stroke: var(--tone); stroke-width: 0.82; stroke-linecap: square }
 .tiles [data-tone=expected] { stroke-width: 0.34; stroke-linecap: round }
+.tiles [data-tone=hit] { stroke-width: 1.1; filter: drop-shadow(0 0 0.08px #000) }
 
 .counts, .outlook { display: flex; align-items: center; gap: 4px; font-size: 0.82rem }
 .counts { justify-content: space-between; flex-wrap: wrap }

@@ -4,25 +4,43 @@ import icons { Icon }
 import ./desk
 import ./folders { Folder, Priority }
 import ./mosaic
+import ./searching
 import ./tally { Tally }
 
 pub view Wall() {
   // The practice trove leaves most folders empty.
   live used = Folder.all.filter(folder => not desk.pile.known_in([folder]).is_empty())
 
+  if searching.answer is not none { <SearchKey/> }
   <ul class="wall">
     for folder in @used { <FolderCard folder={folder}/> }
   </ul>
 }
 
+view SearchKey() {
+  <p class="key">
+    <strong>"What “{searching.current.query.trim()}” can see:"</strong>
+    <span data-tone="hit">"a hit"</span>
+    <span data-tone="miss">"searched"</span>
+    <span data-tone="unread">"unread"</span>
+    <span data-tone="failed">"failed, so unread too"</span>
+    <span data-tone="expected">"expected"</span>
+  </p>
+}
+
 view FolderCard(folder: Folder) {
   live known = desk.pile.known_in([folder])
   live counts = tally.of(desk.pile, @known)
-  live hidden = desk.outlook.hidden_in(desk.pile, folder)
+  live hidden = desk.outlook.hidden_in(desk.pile, [folder])
   live is_complete = desk.pile.is_complete(folder)
   live priority = desk.pile.folder_priority(folder)
 
-  <li class="folder" data-folder={folder.name} data-priority={@priority.name}>
+  <li
+    class="folder"
+    data-folder={folder.name}
+    data-priority={@priority.name}
+    class.left-out={searching.leaves_out(folder)}
+  >
     <header>
       <h3>{folder.title}</h3>
       <PriorityButtons folder={folder} priority={@priority}/>
@@ -70,8 +88,19 @@ view PriorityButtons(folder: Folder, priority: Priority) {
   </button>
 }
 
+// During a search, a tile shows what the search makes of its document, and not its stage.
+fn tone_of(id: Size, folder: Folder) -> Text {
+  status = desk.pile.status(id)
+  if searching.answer is none or searching.leaves_out(folder) { return status.tone() }
+  match status {
+    :searchable => if searching.hits.has(id) { "hit" } else { "miss" }
+    :waiting(_) => "unread"
+    :failed(_) => "failed"
+  }
+}
+
 view Tiles(folder: Folder, known: List<Size>, hidden: Int) {
-  live tones = known.map(id => desk.pile.status(id).tone()) + List.filled(hidden, "expected")
+  live tones = known.map(id => tone_of(id, folder)) + List.filled(hidden, "expected")
   live grid = mosaic.grid_for(@tones.size, if desk.is_practice { 3 } else { 14 })
 
   <svg

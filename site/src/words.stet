@@ -14,6 +14,17 @@ pub fn matches(normalized: Str, wanted: [Text]) -> Bool {
   not wanted.is_empty() and wanted.all(term => normalized.contains(term))
 }
 
+// The first sentence that has any of the query's words.
+pub fn sentence_with(text: Str, query: Str) -> Text? {
+  wanted = terms(query)
+  for sentence in text.replace(". ", ".\n").lines() {
+    normalized = normalize(sentence)
+    if wanted.any(term => normalized.contains(term)) { return Text(sentence) }
+  }
+
+  none
+}
+
 // A word, or what lies between two words.
 type Run { text: Text, is_word: Bool }
 

@@ -1,0 +1,13 @@
+.search-panel { grid-area: search; display: flex; flex-direction: column; gap: 10px; align-self: start }
+.search-panel > * { flex: none }
+.search-panel > .input { min-height: 42px; background: var(--card); font-size: 1.05rem }
+
+.results { display: grid; grid-template-columns: minmax(0, 1fr); gap: 10px; margin-top: 4px }
+.hits { margin: 0; padding: 0; list-style: none }
+.hits li { position: relative; padding: 9px 0; border-top: 1px solid var(--rule) }
+.hits small { margin-left: 8px; color: var(--muted-foreground) }
+.hits p { margin-top: 2px; font: 1.02rem/1.3 var(--font-heading) }
+
+@media (min-width: 1101px) {
+  .search-panel { position: sticky; top: 72px; max-height: calc(100dvh - 76px); margin: -4px; padding: 4px; overflow-y: auto }
+}

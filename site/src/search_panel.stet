@@ -1,0 +1,106 @@
+// The search box, and the results of what's in it.
+import icons { Icon }
+import text_search
+import widgets/combobox
+import ./desk
+import ./folders { Folder }
+import ./marked { Marked }
+import ./search { Answer }
+import ./searching
+import ./verdict { Verdict }
+
+const hits_at_a_time = 20
+
+pub view SearchPanel() {
+  <aside class="search-panel" aria-label="Searches">
+    <div class="input">
+      <Icon name={icons.search}/>
+      <input
+        id="query"
+        aria-label="Search the trove"
+        placeholder="Search the trove, such as for “rust”"
+        autocomplete="off"
+        value={searching.current.query}
+        on.input={searching.set_query(value)}
+        on.keydown.escape={searching.clear()}
+      />
+      if not searching.current.query.is_empty() {
+        <button class="ghost icon small" aria-label="Clear the search" on.click={clear()}>
+          <Icon name={icons.x}/>
+        </button>
+      }
+    </div>
+    if searching.answer is some(answer) {
+      <FolderPicker/>
+      <Results answer={answer}/>
+    } else if not searching.current.query.is_blank() {
+      <p class="muted">"Type a word or a number to search for."</p>
+    }
+  </aside>
+}
+
+fn clear() {
+  searching.clear()
+  Window.focus("query")
+}
+
+fn option_for(folder: Folder) -> combobox.Option {
+  combobox.Option { value: folder.name, label: folder.title }
+}
+
+view FolderPicker() {
+  var typed = ""
+  live offered = Folder.all.filter(folder => text_search.contains(folder.title, @typed))
+
+  <combobox.MultiSelect
+    aria-label="Folders to search"
+    placeholder={
+      if searching.current.folders.is_empty() {
+        "In all folders, or choose some"
+      } else {
+        "Add a folder"
+      }
+    }
+    chosen={searching.current.folders.map(option_for)}
+    options={@offered.map(option_for)}
+    on.search={@typed = value}
+    on.change={searching.set_folders(value.filter_map(option => Folder.from_name(option.value)))}
+  />
+}
+
+view Results(answer: Answer) {
+  <section class="results" aria-label="Results">
+    <Verdict asked={searching.current} answer={answer}/>
+    <Hits key={searching.current.query} ids={answer.hits}/>
+  </section>
+}
+
+view Hits(ids: List<Size>) {
+  var shown = hits_at_a_time
+
+  <ul class="hits">
+    for id in ids[..min(@shown, ids.size)] { <Hit id={id}/> }
+  </ul>
+  if ids.size > @shown {
+    <button on.click={@shown += hits_at_a_time}>
+      "Show more of the other {(ids.size - @shown).with_commas()}"
+    </button>
+  }
+}
+
+view Hit(id: Size) {
+  document = desk.pile.trove.documents[id]
+  copies = desk.pile.locations_of(id)
+
+  <li>
+    <strong><Marked text={document.name}/></strong>
+    <small>
+      {desk.pile.trove.locations[copies[0]].folder.title}
+      if copies.size > 1 {
+        " and {(copies.size - 1).with_noun("other place", "other places")}"
+      }
+      if document.language != :english { ", from {document.language.label}" }
+    </small>
+    <p><Marked text={document.excerpt(searching.current.query)}/></p>
+  </li>
+}

@@ -1,0 +1,69 @@
+import test_tabs { css, open_tab, role, wait }
+import ./steps { open_practice, run_out, step, text }
+
+with test_tabs
+
+test "an empty result says how much is unread, and fills in as the work goes on" {
+  tab = open_practice()
+  tab.type("Search the trove", "halcyon")
+  expect text(tab, ".results .found") == "No hits in 0 searchable documents"
+  expect text(tab, ".results .blind-spot")
+    == "8 known documents remain unread. 4 unopened files may hold more."
+  step(tab, 4)
+  expect text(tab, ".results .found") == "1 hit in 3 searchable documents"
+  expect text(tab, ".hits small") == "Finance drive"
+  run_out(tab)
+  expect text(tab, ".hits strong") == "ledger.xlsx | contrato.tif"
+  expect text(tab, ".hits small")
+    == "Chairman’s mail and 1 other place | Lisbon file room and 1 other place, from Portuguese"
+  expect text(tab, ".hits mark") == "Halcyon | Halcyon"
+}
+
+test "the folders' tiles show what a search hit, missed and couldn't read" {
+  tab = open_practice()
+  step(tab, 4)
+  tab.type("Search the trove", "halcyon")
+  expect tab.attribute(css("[data-folder=finance] [data-tone=hit]"), "d") == "M2.5 0.5h0"
+  expect tab.attribute(css("[data-folder=finance] [data-tone=miss]"), "d") == "M0.5 0.5h0M1.5 0.5h0"
+  expect tab.attribute(css("[data-folder=finance] [data-tone=unread]"), "d") == "M3.5 0.5h0"
+  tab.press_in("Search the trove", "escape")
+  expect tab.count(css(".tiles [data-tone=hit]")) == 0 and tab.value("Search the trove") == ""
+}
+
+test "a search can be narrowed to a folder, and still counts what's unread elsewhere" {
+  tab = open_practice()
+  step(tab, 8)
+  tab.type("Search the trove", "halcyon")
+  tab.type("Folders to search", "panama m")
+  tab.click(role(:option, "Panama mail"))
+  expect text(tab, ".results .found") == "No hits in 0 searchable documents"
+  expect text(tab, ".results .blind-spot")
+    == "1 known document remains unread where it looked, and 6 elsewhere. About 2 more are still to be found."
+  expect tab.count(css(".folder.left-out")) == 3
+}
+
+test "a word that's only in the original language is shown there" {
+  tab = open_practice()
+  run_out(tab)
+  tab.type("Search the trove", "DOLAR")
+  expect text(tab, ".hits mark") == "dólar"
+}
+
+test "punctuation alone isn't a search" {
+  tab = open_practice()
+  tab.type("Search the trove", "?!")
+  expect tab.is_visible("Type a word or a number to search for.")
+    and tab.count(css(".results")) == 0
+}
+
+test "a long list of hits comes a page at a time, and survives a change of trove" {
+  tab = open_tab("/")
+  tab.type("Search the trove", "the")
+  expect tab.count(css(".hits li")) == 20
+  tab.click(css(".results > button:last-child"))
+  wait(1s)
+  expect tab.count(css(".hits li")) == 40
+  tab.click("Start over")
+  tab.click("With a tiny practice trove")
+  expect text(tab, ".results .found") == "No hits in 0 searchable documents"
+}

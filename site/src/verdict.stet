@@ -1,0 +1,34 @@
+// Every search's result is stated by this view, so none can be shown without its blind spot.
+import ./desk
+import ./search { Answer, Search }
+
+pub view Verdict(asked: Search, answer: Answer, children: view()) {
+  live hidden = desk.outlook.hidden_in(desk.pile, asked.scope())
+  live counts = answer.tally
+
+  <div class="verdict" class.empty-handed={answer.hits.is_empty()}>
+    <p class="found">
+      <span>
+        <strong>{answer.headline()}</strong>
+        " in {@counts.searchable.with_noun("searchable document", "searchable documents")}"
+      </span>
+      children()
+    </p>
+    <div class="sight" aria-hidden="true">
+      <span class="seen" style.flex-grow={@counts.searchable}></span>
+      <span class="unread" style.flex-grow={@counts.unread}></span>
+      <span class="hidden" style.flex-grow={@hidden else 0}></span>
+    </div>
+    <p class="blind-spot">"{answer.blind_spot()}{beyond(@hidden, @counts.unopened)}"</p>
+  </div>
+}
+
+// What can be said of the documents that aren't even known yet.
+fn beyond(hidden: Int?, unopened: Int) -> Text {
+  if hidden is some(count) and count > 0 {
+    return " About {count.with_commas()} more are still to be found."
+  }
+
+  if unopened == 0 { return "" }
+  " {unopened.with_noun("unopened file", "unopened files")} may hold more."
+}
