@@ -1,4 +1,5 @@
 // A newsroom's console for working through a leak, which always says how much it can't see yet.
+import widgets/toasts
 import widgets/tooltips
 import ./growth { Growth }
 import ./masthead { Masthead }
@@ -16,6 +17,7 @@ view Page() {
       <Pipeline/>
       <div class="records"><Wall/></div>
     </main>
+    <toasts.ToastList/>
     <tooltips.Tooltips/>
   </div>
 }

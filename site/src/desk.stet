@@ -19,6 +19,9 @@ pub table Speed | label: Str | pause: Duration | minutes: Int {
 }
 
 pub var shift = invented_shift(1)
+
+// This goes up at each new start, so that other state can tell when its document ids are stale.
+pub var run_number = 0
 pub var is_paused = false
 pub var speed = Speed.slow
 
@@ -75,11 +78,27 @@ pub fn balance_workers() {
   @shift.workers = staffing.balanced(@shift.workers, @outlook.minutes)
 }
 
+// Raises the folders that still have work in them, and leaves an urgent one as it is.
+pub fn promote_all(scope: [Folder]) {
+  for folder in promotable(scope) { set_priority(folder, :high) }
+}
+
+pub fn promotable(scope: [Folder]) -> List<Folder> {
+  scope.filter(folder => @pile.folder_priority(folder) == :normal and not @pile.is_complete(folder))
+}
+
 pub fn start_new_trove() {
-  (@shift, @is_paused) = (invented_shift(Random.below(1_000_000)), false)
+  start(invented_shift(Random.below(1_000_000)))
+  @is_paused = false
 }
 
 // The practice trove would be over in seconds, so it starts paused.
 pub fn start_practice() {
-  (@shift, @is_paused, @speed) = (Shift(practice.trove()), true, :slow)
+  start(Shift(practice.trove()))
+  @is_paused = true
+}
+
+fn start(take fresh: Shift) {
+  (@shift, @speed) = (fresh, :slow)
+  @run_number += 1
 }

@@ -15,6 +15,11 @@ pub fn Search.scope(self) -> List<Folder> {
 
 pub fn Search.has_words(self) -> Bool { not words.terms(@query).is_empty() }
 
+// Two searches with the same identity always have the same answer.
+pub fn Search.identity(self) -> Text {
+  "{words.terms(@query).sorted().join("")} in {@scope().map(folder => folder.name).join(" ")}"
+}
+
 // Only `answer` can make one of these, so no list of hits comes without its counts.
 pub type Answer {
   pub readonly hits: List<Size>,

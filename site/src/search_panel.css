@@ -2,7 +2,8 @@
 .search-panel > * { flex: none }
 .search-panel > .input { min-height: 42px; background: var(--card); font-size: 1.05rem }
 
-.results { display: grid; grid-template-columns: minmax(0, 1fr); gap: 10px; margin-top: 4px }
+.results { outline: 0; display: grid; grid-template-columns: minmax(0, 1fr); gap: 10px; margin-top: 4px }
+.actions { display: flex; flex-wrap: wrap; gap: 6px }
 .hits { margin: 0; padding: 0; list-style: none }
 .hits li { position: relative; padding: 9px 0; border-top: 1px solid var(--rule) }
 .hits small { margin-left: 8px; color: var(--muted-foreground) }

@@ -5,6 +5,7 @@ import widgets/combobox
 import ./desk
 import ./folders { Folder }
 import ./marked { Marked }
+import ./saved { SavedSearches }
 import ./search { Answer }
 import ./searching
 import ./verdict { Verdict }
@@ -35,6 +36,8 @@ pub view SearchPanel() {
       <Results answer={answer}/>
     } else if not searching.current.query.is_blank() {
       <p class="muted">"Type a word or a number to search for."</p>
+    } else {
+      <SavedSearches/>
     }
   </aside>
 }
@@ -69,8 +72,33 @@ view FolderPicker() {
 }
 
 view Results(answer: Answer) {
-  <section class="results" aria-label="Results">
+  live scope = searching.current.scope()
+
+  <section id="results" class="results" aria-label="Results" tabindex="-1">
     <Verdict asked={searching.current} answer={answer}/>
+    <div class="actions">
+      <button class="small" on.click={clear()}>
+        <Icon name={icons.arrow_left}/>"Saved searches"
+      </button>
+      <button
+        class="small"
+        disabled={searching.is_saved}
+        on.click={searching.save(searching.current)}
+      >
+        <Icon name={icons.bookmark}/>
+        if searching.is_saved { "Saved" } else { "Save" }
+      </button>
+      // Promoting every folder would change nothing.
+      if @scope.size < Folder.all.size {
+        <button
+          class="small"
+          disabled={desk.promotable(@scope).is_empty()}
+          on.click={desk.promote_all(@scope)}
+        >
+          <Icon name={icons.arrow_up}/>"Promote folders"
+        </button>
+      }
+    </div>
     <Hits key={searching.current.query} ids={answer.hits}/>
   </section>
 }

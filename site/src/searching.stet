@@ -1,6 +1,9 @@
-// The search that's in the search box, whose answer follows the pile.
+// The search that's in the search box, whose answer follows the pile, and the ones that are saved.
+import storage
+import widgets/toasts
 import ./desk
 import ./folders { Folder }
+import ./reporters
 import ./search { Answer, Search }
 
 pub var current = Search {}
@@ -25,3 +28,40 @@ pub fn set_folders(take chosen: List<Folder>) { @current.folders = chosen }
 pub fn open(take wanted: Search) { @current = wanted }
 
 pub fn clear() { @current = Search {} }
+
+// The editor's own saved searches, which outlast a reload.
+live stored = storage.slot("searches", List<Search>())
+pub live own = @stored.value.filter(saved => saved.has_words())
+
+pub live is_saved = (@own + reporters.all.map(reporter => copy reporter.search)).any(
+  saved => saved.identity() == @current.identity()
+)
+
+pub fn save(wanted: Search) {
+  @stored.change(saved => {
+    if not saved.any(other => other.identity() == wanted.identity()) {
+      saved.insert(0, copy wanted)
+    }
+  })
+}
+
+pub action remove(unwanted: Search) {
+  overlap if running
+
+  @stored.change(saved => saved.retain(other => other.identity() != unwanted.identity()))
+  if await toasts.show_with_button("Removed “{unwanted.query}”.", "Undo") { save(unwanted) }
+}
+
+// How many hits each search had when it was last on the screen, by its identity. In one run, a
+// search never loses a hit, so any beyond these are new.
+var seen_hits = Map<(Int, Text), Int>()
+
+task remember_hits {
+  restart on @current, @hits.size, desk.run_number
+
+  @seen_hits[(desk.run_number, @current.identity())] = @hits.size
+}
+
+pub fn new_hits(saved: Search, given: Answer) -> Int {
+  given.hits.size - (@seen_hits.get((desk.run_number, saved.identity())) else 0)
+}

@@ -1,0 +1,60 @@
+// The saved searches, each kept up to date with its hits and its blind spot.
+import icons { Icon }
+import ./desk
+import ./folders { Folder }
+import ./reporters
+import ./search { Search }
+import ./searching
+import ./verdict { Verdict }
+
+pub view SavedSearches() {
+  <h2>"Saved searches"</h2>
+  <ul class="saved" tabindex="-1">
+    for at, own in searching.own key at {
+      <SavedSearch saved={own}>
+        "Your own search"
+        <button
+          class="ghost icon small remove"
+          aria-label="Remove {own.query}"
+          on.click={searching.remove(own)}
+        >
+          <Icon name={icons.trash}/>
+        </button>
+      </SavedSearch>
+    }
+    for reporter in reporters.all {
+      <SavedSearch saved={reporter.search}>
+        <span><b>"{reporter.name}, {reporter.country}: "</b> <i>{reporter.question}</i></span>
+      </SavedSearch>
+    }
+  </ul>
+}
+
+view SavedSearch(saved: Search, children: view()) {
+  live answer = search.answer(desk.pile, saved)
+  live new_hits = searching.new_hits(saved, @answer)
+
+  fn open() {
+    searching.open(saved)
+    Window.focus("results")
+  }
+
+  <li>
+    <header>
+      <h3><button class="plain" on.click={open()}>"“{saved.query.trim()}”"</button></h3>
+      <small>{scope_text(saved.scope())}</small>
+    </header>
+    <p class="owner">children()</p>
+    <Verdict asked={saved} answer={@answer}>
+      if @new_hits > 0 { <mark>"{@new_hits.with_commas()} new"</mark> }
+    </Verdict>
+  </li>
+}
+
+fn scope_text(scope: [Folder]) -> Text {
+  if scope.size == Folder.all.size {
+    "all folders"
+  } else {
+    scope.size.with_noun("folder", "folders")
+  }
+}

@@ -1,0 +1,71 @@
+import test_tabs { css, open_tab }
+import ./steps { open_practice, run_out, step, text }
+
+with test_tabs
+
+test "the reporters' searches follow the work, with their hits and blind spots" {
+  tab = open_practice()
+  step(tab, 4)
+  expect text(tab, ".saved .found strong") == "1 hit | No hits | No hits | No hits | No hits"
+  run_out(tab)
+  expect text(tab, ".saved .found strong") == "2 hits | No hits | 2 hits | No hits | No hits"
+  expect tab.texts(css(".saved .blind-spot")) == [
+    "3 known documents remain unread where it looked, and 0 elsewhere. 1 unopened file may hold more.",
+    "0 known documents remain unread where it looked, and 3 elsewhere.",
+    "0 known documents remain unread where it looked, and 3 elsewhere.",
+    "1 known document remains unread where it looked, and 2 elsewhere. 1 unopened file may hold more.",
+    "3 known documents remain unread. 1 unopened file may hold more.",
+  ]
+}
+
+test "hits are new until their search has been opened, and new again in another run" {
+  tab = open_practice()
+  step(tab, 4)
+  tab.click("“Halcyon”")
+  expect tab.is_disabled("Saved")
+  tab.click("Saved searches")
+  expect text(tab, ".saved mark") == ""
+  run_out(tab)
+  expect text(tab, ".saved mark") == "1 new | 2 new"
+  tab.click("Start over")
+  tab.click("With a tiny practice trove")
+  run_out(tab)
+  expect text(tab, ".saved mark") == "2 new | 2 new"
+}
+
+test "promoting a search's folders skips complete ones, and demotes none" {
+  tab = open_practice()
+  step(tab, 8)
+  for _ in 0..2 { tab.click("Promote Chairman’s mail") }
+  tab.click("“Nightjar”")
+  tab.click("Promote folders")
+  expect text(tab, "[data-priority=high] h3") == "Panama mail"
+  expect tab.is_disabled("Promote folders")
+  tab.click("Saved searches")
+  tab.click("“consulting fee”")
+  expect tab.is_disabled("Promote folders") and text(tab, ".level") == "Urgent | High"
+}
+
+test "a search is saved once, outlasts a reload, and can be removed and brought back" {
+  tab = open_tab("/")
+  tab.type("Search the trove", "rust Boreal")
+  tab.click("Save")
+  tab.type("Search the trove", "boreal, RUST")
+  expect tab.is_disabled("Saved")
+  tab.reload()
+  expect text(tab, ".saved h3").starts_with("“rust Boreal” | “Halcyon”")
+  tab.click("Remove rust Boreal")
+  expect tab.count(css(".saved li")) == 5
+  tab.click("Undo")
+  expect tab.count(css(".saved li")) == 6
+}
+
+test "two tabs keep each other's saved searches" {
+  (first, second) = (open_practice(), open_practice())
+  first.type("Search the trove", "fuel")
+  second.type("Search the trove", "paint")
+  first.click("Save")
+  second.click("Save")
+  first.click("Saved searches")
+  expect text(first, ".saved h3").starts_with("“paint” | “fuel” | “Halcyon”")
+}
