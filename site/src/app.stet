@@ -1,6 +1,8 @@
 // A newsroom's console for working through a leak, which always says how much it can't see yet.
 import widgets/toasts
 import widgets/tooltips
+import ./browsing
+import ./document_view { DocumentDialog }
 import ./growth { Growth }
 import ./masthead { Masthead }
 import ./overview { Overview }
@@ -17,6 +19,7 @@ view Page() {
       <Pipeline/>
       <div class="records"><Wall/></div>
     </main>
+    if browsing.document is some(id) { <DocumentDialog id={id}/> }
     <toasts.ToastList/>
     <tooltips.Tooltips/>
   </div>

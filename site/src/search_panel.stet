@@ -3,6 +3,7 @@ import icons { Icon }
 import text_search
 import widgets/combobox
 import ./desk
+import ./document_view { DocumentLink }
 import ./folders { Folder }
 import ./marked { Marked }
 import ./saved { SavedSearches }
@@ -121,7 +122,7 @@ view Hit(id: Size) {
   copies = desk.pile.locations_of(id)
 
   <li>
-    <strong><Marked text={document.name}/></strong>
+    <DocumentLink id={id}/>
     <small>
       {desk.pile.trove.locations[copies[0]].folder.title}
       if copies.size > 1 {

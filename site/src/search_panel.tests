@@ -13,7 +13,7 @@ test "an empty result says how much is unread, and fills in as the work goes on"
   expect text(tab, ".results .found") == "1 hit in 3 searchable documents"
   expect text(tab, ".hits small") == "Finance drive"
   run_out(tab)
-  expect text(tab, ".hits strong") == "ledger.xlsx | contrato.tif"
+  expect text(tab, ".hits .link") == "ledger.xlsx | contrato.tif"
   expect text(tab, ".hits small")
     == "Chairman’s mail and 1 other place | Lisbon file room and 1 other place, from Portuguese"
   expect text(tab, ".hits mark") == "Halcyon | Halcyon"

@@ -21,10 +21,16 @@ header { display: flex; align-items: center; gap: 2px; margin: 0 -4px 6px 0 }
 h3 { flex: 1; font-size: 1.05rem; line-height: 1.1 }
 header button.ghost:disabled { visibility: hidden }
 
-.tiles { display: block; width: 100%; margin-bottom: 6px }
+.picture { position: relative; margin-bottom: 6px }
+.tiles { display: block; width: 100%; overflow: visible }
+.tiles.pointing { cursor: pointer }
 .tiles path { fill: none; stroke: var(--tone); stroke-width: 0.82; stroke-linecap: square }
 .tiles [data-tone=expected] { stroke-width: 0.34; stroke-linecap: round }
 .tiles [data-tone=hit] { stroke-width: 1.1; filter: drop-shadow(0 0 0.08px #000) }
+.tiles .cursor { stroke: var(--foreground); stroke-width: 1.2; opacity: 0.45 }
+
+.caption { position: absolute; top: 100%; inset-inline: 0; display: grid; padding-top: 6px; background: var(--card); font-size: 0.82rem; white-space: nowrap; pointer-events: none }
+.caption b { overflow: hidden; text-overflow: ellipsis }
 
 .counts, .outlook { display: flex; align-items: center; gap: 4px; font-size: 0.82rem }
 .counts { justify-content: space-between; flex-wrap: wrap }

@@ -1,11 +1,13 @@
 // The wall of folders, each drawn with a tile for every document that it's known or expected to
 // hold.
 import icons { Icon }
+import ./browsing
 import ./desk
 import ./folders { Folder, Priority }
 import ./mosaic
 import ./searching
 import ./tally { Tally }
+import ./wording
 
 pub view Wall() {
   // The practice trove leaves most folders empty.
@@ -100,15 +102,36 @@ fn tone_of(id: Size, folder: Folder) -> Text {
 }
 
 view Tiles(folder: Folder, known: List<Size>, hidden: Int) {
+  var pointed: Int? = none
   live tones = known.map(id => tone_of(id, folder)) + List.filled(hidden, "expected")
   live grid = mosaic.grid_for(@tones.size, if desk.is_practice { 3 } else { 14 })
+  live pointed_id: Size? = known.get(@pointed else -1)
 
-  <svg
-    class="tiles"
-    viewBox="0 0 {@grid.columns} {@grid.rows}"
-    role="img"
-    aria-label="The documents in {folder.title}"
-  >
-    for tone, path in @grid.paths(@tones) key tone { <path data-tone={tone} d={path}/> }
-  </svg>
+  fn position_of(event: PointerEvent) -> Int {
+    @grid.position_at(event.x / event.width, event.y / event.height)
+  }
+
+  <div class="picture">
+    <svg
+      class="tiles"
+      class.pointing={@pointed_id is not none}
+      viewBox="0 0 {@grid.columns} {@grid.rows}"
+      role="img"
+      aria-label="The documents in {folder.title}"
+      on.pointermove={@pointed = position_of(event)}
+      on.pointerleave={@pointed = none}
+      on.click={if known.get(position_of(event)) is some(id) { browsing.open_document(id) }}
+    >
+      for tone, path in @grid.paths(@tones) key tone { <path data-tone={tone} d={path}/> }
+      if @pointed is some(position) and position < known.size {
+        <path class="cursor" d={@grid.tile(position)}/>
+      }
+    </svg>
+    if @pointed_id is some(id) {
+      <p class="caption">
+        <b>{desk.pile.trove.documents[id].name}</b>
+        <span>{wording.status_text(desk.pile.status(id))}</span>
+      </p>
+    }
+  </div>
 }

@@ -1,0 +1,15 @@
+// Which document is open for a closer look.
+import ./desk
+
+// An id only means something in the run that it came from.
+var chosen: (Int, Size)? = none
+
+pub live document: Size? = if @chosen is some((run, id)) and run == desk.run_number {
+  id
+} else {
+  none
+}
+
+pub fn open_document(id: Size) { @chosen = (desk.run_number, id) }
+
+pub fn close_document() { @chosen = none }

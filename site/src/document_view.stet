@@ -1,0 +1,108 @@
+// One document: how far it has come, what it says, and every place where it has been found.
+import icons { Icon }
+import widgets/dialog
+import ./browsing
+import ./desk
+import ./marked { Marked }
+import ./progress { Progress }
+import ./trove { Document, Stage }
+import ./wording
+
+pub view DocumentDialog(id: Size) {
+  live document = desk.pile.trove.documents[id]
+  live progress = desk.pile.progress[id]
+
+  <dialog.Dialog class="document" aria-label={@document.name} on.close={browsing.close_document()}>
+    <header>
+      <hgroup>
+        <h2>{@document.name}</h2>
+        <p class="muted">{description(@document)}</p>
+      </hgroup>
+      <button
+        class="ghost icon"
+        aria-label="Close the document"
+        on.click={browsing.close_document()}
+      >
+        <Icon name={icons.x}/>
+      </button>
+    </header>
+    <Route document={@document} progress={@progress}/>
+    <Contents document={@document} progress={@progress}/>
+    <Locations id={id}/>
+  </dialog.Dialog>
+}
+
+fn description(document: Document) -> Text {
+  if document.kind.is_container() and document.kind != :email { return document.kind.noun }
+  "{document.language.label} {document.kind.noun}, {Int(document.pages).with_noun("page", "pages")}"
+}
+
+view Route(document: Document, progress: Progress) {
+  <ol class="route">
+    for stage in Stage.all {
+      if document.minutes_at(stage) == 0 { continue }
+      has_passed = stage.step < progress.status.step()
+      has_failed = progress.status == :failed(stage)
+      <li
+        data-tone={
+          if has_failed { "failed" } else if has_passed { "searchable" } else { stage.name }
+        }
+      >
+        {stage.title}
+        <small>
+          if has_passed { "done" } else if has_failed { "failed" } else { "to do" }
+        </small>
+      </li>
+    }
+  </ol>
+}
+
+// A document's words stay hidden until a search could find them too.
+view Contents(document: Document, progress: Progress) {
+  if progress.status != :searchable {
+    <div class="sheet redacted">
+      <p>"Unread ({wording.status_text(progress.status).lower_ascii()}). No search can see it."</p>
+    </div>
+  } else if not document.english.is_empty() {
+    <div class="sheet">
+      <p><Marked text={document.english}/></p>
+      if not document.original.is_empty() {
+        <p class="original">
+          <small>"In {document.language.label}"</small><Marked text={document.original}/>
+        </p>
+      }
+    </div>
+  }
+  if progress.status.is_opened() and not document.contents.is_empty() {
+    <p class="holds">"It holds {document.contents.size.with_noun("file", "files")}."</p>
+  }
+}
+
+view Locations(id: Size) {
+  live copies = desk.pile.locations_of(id)
+  live priority = desk.pile.priorities()[id]
+
+  <h3>"Found in {@copies.size.with_noun("place", "places")}"</h3>
+  <ul class="locations">
+    for at in @copies {
+      <li>
+        <span>{desk.pile.trove.path_to(at).join(" › ")}</span>
+        <span class="badge">
+          {desk.pile.folder_priority(desk.pile.trove.locations[at].folder).label}
+        </span>
+      </li>
+    }
+  </ul>
+  if @copies.size > 1 {
+    <p class="inherited">
+      "It’s processed once, at the highest priority among these: " <b>{@priority.label}</b> "."
+    </p>
+  }
+}
+
+// A document's name, as a button that opens it.
+pub view DocumentLink(id: Size) {
+  <button class="link" on.click={browsing.open_document(id)}>
+    <Marked text={desk.pile.trove.documents[id].name}/>
+  </button>
+}

@@ -1,0 +1,34 @@
+import test_tabs { BrowserTab, css }
+import ./steps { open_practice, run_out, step, text }
+
+with test_tabs
+
+fn click_first_tile(tab: BrowserTab, folder: Str) {
+  tab.point_at(css("[data-folder={folder}] .tiles"), 0.5, 0.5)
+  tab.pointer_down()
+  tab.pointer_up()
+}
+
+test "a duplicate lists every location, and the priority that it inherits" {
+  tab = open_practice()
+  run_out(tab)
+  for _ in 0..2 { tab.click("Promote Panama mail") }
+  tab.type("Search the trove", "tanker")
+  tab.click("contrato.tif")
+  expect text(tab, ".locations span")
+    == "Lisbon file room | Normal | Panama mail › rios.mbox › Saludos.eml | Urgent"
+  expect text(tab, ".inherited b") == "Urgent"
+  expect text(tab, ".sheet mark") == "tanker" and text(tab, ".original").contains("petroleiro")
+  tab.press("escape")
+  expect tab.count(css("dialog")) == 0 and tab.value("Search the trove") == "tanker"
+}
+
+test "a tile opens its document, which gives nothing away while it's unread" {
+  tab = open_practice()
+  step(tab, 4)
+  click_first_tile(tab, "lisbon_files")
+  expect text(tab, "dialog hgroup > *") == "contrato.tif | Portuguese scan, 2 pages"
+  expect text(tab, ".route small") == "done | to do | to do"
+  expect text(tab, ".sheet") == "Unread (to translate). No search can see it."
+  expect text(tab, "dialog h3") == "Found in 1 place"
+}
