@@ -10,7 +10,6 @@ main {
 }
 
 .summary { grid-area: summary; display: grid; grid-template-columns: minmax(0, 8fr) minmax(0, 5fr); gap: 12px 24px }
-.records { grid-area: records }
 
 @media (max-width: 1100px) {
   main { grid-template: "summary" "pipeline" "search" "records" / minmax(0, 1fr) }

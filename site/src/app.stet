@@ -7,8 +7,8 @@ import ./growth { Growth }
 import ./masthead { Masthead }
 import ./overview { Overview }
 import ./pipeline { Pipeline }
+import ./records { Records }
 import ./search_panel { SearchPanel }
-import ./wall { Wall }
 
 view Page() {
   <div class="console">
@@ -17,7 +17,7 @@ view Page() {
       <div class="summary"><Overview/><Growth/></div>
       <SearchPanel/>
       <Pipeline/>
-      <div class="records"><Wall/></div>
+      <Records/>
     </main>
     if browsing.document is some(id) { <DocumentDialog id={id}/> }
     <toasts.ToastList/>

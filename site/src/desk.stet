@@ -30,6 +30,8 @@ pub live is_practice = @pile.progress.size < 100
 pub live totals = tally.of(@pile, @pile.known())
 pub live outlook = forecast.of(@pile)
 pub live reading = @shift.reading()
+pub live failures = @pile.failures()
+pub live retryable = @failures.filter(id => @pile.progress[id].can_retry())
 pub live is_anyone_busy = @shift.is_anyone_busy()
 pub live is_finished = @totals.unread == @totals.failed
 
@@ -60,6 +62,12 @@ pub fn step() {
 
 pub fn set_priority(folder: Folder, priority: Priority) {
   @shift.pile.set_priority(folder, priority)
+}
+
+pub fn retry(id: Size) { @shift.pile.retry(id) }
+
+pub fn retry_all() {
+  for id in copy @retryable { retry(id) }
 }
 
 pub fn move_worker(move: sortable.Move<Text>) {

@@ -28,6 +28,16 @@ pub view DocumentDialog(id: Size) {
     </header>
     <Route document={@document} progress={@progress}/>
     <Contents document={@document} progress={@progress}/>
+    if @progress.status is :failed(_) {
+      <p class="retry">
+        <span>
+          "Failed tries: {wording.tries_text(@progress)}. Next: {wording.next_try(@progress).lower_ascii()}."
+        </span>
+        if @progress.can_retry() {
+          <button class="primary" on.click={desk.retry(id)}>"Retry"</button>
+        }
+      </p>
+    }
     <Locations id={id}/>
   </dialog.Dialog>
 }

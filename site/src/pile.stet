@@ -148,6 +148,17 @@ pub fn Pile.work_on(edit self, ids: [Size]) {
   @is_found = discover(@trove, @progress)
 }
 
+// The list of failures, which leaves out no failed file that has been found.
+pub fn Pile.failures(self) -> List<Size> {
+  claim every at, location in @trove.locations {
+    if @is_found[at] and @status(location.document) is :failed(_) { result.has(location.document) }
+  }
+
+  claim every id in result { @status(id) is :failed(_) }
+
+  @known().filter(id => @status(id) is :failed(_))
+}
+
 pub fn Pile.retry(edit self, id: Size) { @progress[id] = @progress[id].after_retry() }
 
 pub fn Pile.is_complete(self, folder: Folder) -> Bool {

@@ -1,4 +1,5 @@
-// How a document's progress is put into words.
+// How a document's progress and whereabouts are put into words.
+import ./pile { Pile }
 import ./progress { Progress, Status, max_tries }
 import ./trove { Stage }
 
@@ -34,4 +35,15 @@ pub fn status_text(status: Status) -> Text {
     :failed(stage) => problem_at(stage)
     :searchable => "Searchable"
   }
+}
+
+// The folders where a document has been found, each once.
+pub fn folder_titles(pile: Pile, id: Size) -> Text {
+  var titles = List<Text>()
+  for at in pile.locations_of(id) {
+    title = pile.trove.locations[at].folder.title
+    if not titles.has(title) { titles.push(title) }
+  }
+
+  titles.join(", ")
 }
