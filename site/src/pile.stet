@@ -100,6 +100,16 @@ pub fn Pile.locations_of(self, id: Size) -> List<Size> {
   found
 }
 
+// How many copies of each document have been found.
+pub fn Pile.copy_counts(self) -> List<Int> {
+  var counts = List.filled(@progress.size, 0)
+  for at, location in @trove.locations {
+    if @is_found[at] { counts[location.document] += 1 }
+  }
+
+  counts
+}
+
 pub fn Pile.folder_priority(self, folder: Folder) -> Priority {
   @promotions.get(folder) else :normal
 }

@@ -1,12 +1,16 @@
 // The tabs under the workers, each of which is one way to look at the pile.
 import widgets/tabs
 import ./desk
+import ./duplicates { Duplicates }
+import ./estimate { Estimate }
 import ./failures { Failures }
 import ./wall { Wall }
 
 table Section | title: Str {
   folders     | "Folders"
   failed      | "Failed"
+  duplicates  | "Duplicates"
+  estimate    | "Estimate"
 }
 
 var section = Section.folders
@@ -31,6 +35,8 @@ pub view Records() {
       match @section {
         :folders => <Wall/>
         :failed => <Failures/>
+        :duplicates => <Duplicates/>
+        :estimate => <Estimate/>
       }
     </tabs.Panel>
   </section>

@@ -1,0 +1,38 @@
+import test_tabs { css }
+import ./steps { open_practice, run_out, step, text }
+
+with test_tabs
+
+fn rows(tab: test_tabs.BrowserTab) -> List<Text> {
+  cells = tab.texts(css("tbody td"))
+  cells.chunks(tab.count(css("thead th"))).map(row => row.join(", "))
+}
+
+test "duplicates are listed as they turn up, with the priority that they inherit" {
+  tab = open_practice()
+  tab.click("Promote Chairman’s mail")
+  tab.click("Duplicates")
+  expect tab.is_visible("No duplicate has turned up yet.")
+  run_out(tab)
+  expect rows(tab) == [
+    "payments.zip, 2, Chairman’s mail, Finance drive, High, Searchable",
+    "ledger.xlsx, 2, Chairman’s mail, Finance drive, High, Searchable",
+    "receipt.tif, 2, Chairman’s mail, Finance drive, High, Searchable",
+    "contrato.tif, 2, Lisbon file room, Panama mail, Normal, Searchable",
+  ]
+
+  // The four would have taken 4, 1, 3 and 7 minutes more.
+  expect text(tab, ".about").ends_with("Skipping 4 copies saves 15 min of work.")
+}
+
+test "the estimate shows its working" {
+  tab = open_practice()
+  step(tab, 8)
+  tab.click("Estimate")
+  expect rows(tab) == [
+    "Mail: mailboxes, 1, 2.0, 1, 2, Similar folders",
+    "Mail: emails, 0, ?, 2, ?, Nothing to go by yet",
+    "Shared drive: zip files, 1, 2.0, 0, 0, Similar folders",
+  ]
+  expect text(tab, ".about b") == "2"
+}
