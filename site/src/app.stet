@@ -3,6 +3,7 @@ import widgets/toasts
 import widgets/tooltips
 import ./browsing
 import ./document_view { DocumentDialog }
+import ./folder_view { FolderSheet }
 import ./growth { Growth }
 import ./masthead { Masthead }
 import ./overview { Overview }
@@ -19,6 +20,7 @@ view Page() {
       <Pipeline/>
       <Records/>
     </main>
+    if browsing.folder is some(folder) { <FolderSheet folder={folder}/> }
     if browsing.document is some(id) { <DocumentDialog id={id}/> }
     <toasts.ToastList/>
     <tooltips.Tooltips/>

@@ -1,5 +1,8 @@
-// Which document is open for a closer look.
+// Which folder and which document are open for a closer look.
 import ./desk
+import ./folders { Folder }
+
+pub var folder: Folder? = none
 
 // An id only means something in the run that it came from.
 var chosen: (Int, Size)? = none
@@ -13,3 +16,7 @@ pub live document: Size? = if @chosen is some((run, id)) and run == desk.run_num
 pub fn open_document(id: Size) { @chosen = (desk.run_number, id) }
 
 pub fn close_document() { @chosen = none }
+
+pub fn open_folder(wanted: Folder) { @folder = wanted }
+
+pub fn close_folder() { @folder = none }

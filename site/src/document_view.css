@@ -7,7 +7,7 @@ h2 { overflow-wrap: anywhere }
 .route li { flex: 1; margin: 0; padding-top: 4px; border-top: 4px solid var(--tone); font-weight: 600 }
 .route small { margin-left: 6px; color: var(--muted-foreground); font-weight: 400 }
 
-.sheet { padding: 18px 20px; border: 1px solid var(--rule); background: var(--paper); font: 1.15rem/1.45 var(--font-heading) }
+.transcript { padding: 18px 20px; border: 1px solid var(--rule); background: var(--paper); font: 1.15rem/1.45 var(--font-heading) }
 .original { margin-top: 12px; padding-top: 10px; border-top: 1px solid var(--rule); color: var(--muted-foreground) }
 .original small { display: block; font: 0.78rem var(--font-sans) }
 

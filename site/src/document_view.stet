@@ -70,11 +70,11 @@ view Route(document: Document, progress: Progress) {
 // A document's words stay hidden until a search could find them too.
 view Contents(document: Document, progress: Progress) {
   if progress.status != :searchable {
-    <div class="sheet redacted">
+    <div class="transcript redacted">
       <p>"Unread ({wording.status_text(progress.status).lower_ascii()}). No search can see it."</p>
     </div>
   } else if not document.english.is_empty() {
-    <div class="sheet">
+    <div class="transcript">
       <p><Marked text={document.english}/></p>
       if not document.original.is_empty() {
         <p class="original">

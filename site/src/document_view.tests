@@ -18,7 +18,7 @@ test "a duplicate lists every location, and the priority that it inherits" {
   expect text(tab, ".locations span")
     == "Lisbon file room | Normal | Panama mail › rios.mbox › Saludos.eml | Urgent"
   expect text(tab, ".inherited b") == "Urgent"
-  expect text(tab, ".sheet mark") == "tanker" and text(tab, ".original").contains("petroleiro")
+  expect text(tab, ".transcript mark") == "tanker" and text(tab, ".original").contains("petroleiro")
   tab.press("escape")
   expect tab.count(css("dialog")) == 0 and tab.value("Search the trove") == "tanker"
 }
@@ -29,6 +29,6 @@ test "a tile opens its document, which gives nothing away while it's unread" {
   click_first_tile(tab, "lisbon_files")
   expect text(tab, "dialog hgroup > *") == "contrato.tif | Portuguese scan, 2 pages"
   expect text(tab, ".route small") == "done | to do | to do"
-  expect text(tab, ".sheet") == "Unread (to translate). No search can see it."
+  expect text(tab, ".transcript") == "Unread (to translate). No search can see it."
   expect text(tab, "dialog h3") == "Found in 1 place"
 }

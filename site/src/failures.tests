@@ -46,5 +46,5 @@ test "a file can be retried from its own dialog, which follows it" {
   tab.click("fax.tif")
   tab.click(css(".retry button"))
   wait(5s)
-  expect text(tab, ".sheet") == "Dump the sludge at night, well away from the reef."
+  expect text(tab, ".transcript") == "Dump the sludge at night, well away from the reef."
 }

@@ -100,6 +100,16 @@ pub fn Pile.locations_of(self, id: Size) -> List<Size> {
   found
 }
 
+// Every copy that has been found in a folder, at any depth.
+pub fn Pile.locations_in(self, folder: Folder) -> List<Size> {
+  var found = List<Size>()
+  for at, location in @trove.locations {
+    if @is_found[at] and location.folder == folder { found.push(at) }
+  }
+
+  found
+}
+
 // How many copies of each document have been found.
 pub fn Pile.copy_counts(self) -> List<Int> {
   var counts = List.filled(@progress.size, 0)

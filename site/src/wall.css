@@ -19,6 +19,8 @@
 
 header { display: flex; align-items: center; gap: 2px; margin: 0 -4px 6px 0 }
 h3 { flex: 1; font-size: 1.05rem; line-height: 1.1 }
+h3 button { font: inherit; text-align: start }
+h3 button:hover { text-decoration: underline }
 header button.ghost:disabled { visibility: hidden }
 
 .picture { position: relative; margin-bottom: 6px }

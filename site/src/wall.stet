@@ -44,7 +44,7 @@ view FolderCard(folder: Folder) {
     class.left-out={searching.leaves_out(folder)}
   >
     <header>
-      <h3>{folder.title}</h3>
+      <h3><button class="plain" on.click={browsing.open_folder(folder)}>{folder.title}</button></h3>
       <PriorityButtons folder={folder} priority={@priority}/>
     </header>
     <Tiles folder={folder} known={@known} hidden={@hidden else 0}/>

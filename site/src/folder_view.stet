@@ -1,0 +1,77 @@
+// One folder, as a tree of all that's been found in it so far.
+import icons { Icon }
+import extra/tree_view
+import extra/viewers/trees
+import widgets/dialog
+import ./browsing
+import ./desk
+import ./folders { Folder }
+import ./tally
+import ./wording
+
+// A row's id is the number of its location.
+fn outline_of(folder: Folder) -> trees.Tree {
+  (trove, copies) = (desk.pile.trove, desk.pile.copy_counts())
+  trees.from_records(
+    desk.pile.locations_in(folder),
+    at => trees.Item {
+      id: "{at}",
+      label: trove.documents[trove.locations[at].document].name,
+      detail: if copies[trove.locations[at].document] > 1 { "duplicate" } else { "" },
+    },
+    at => trove.locations[at].inside.map(outer => "{outer}"),
+  )
+}
+
+fn document_at(row_id: Str) -> Size? {
+  desk.pile.trove.locations.get(try row_id.to_int())?.document
+}
+
+fn open(row_id: Str) {
+  if document_at(row_id) is some(id) { browsing.open_document(id) }
+}
+
+fn summary(folder: Folder) -> Text {
+  counts = tally.of(desk.pile, desk.pile.known_in([folder]))
+  state = if desk.pile.is_complete(folder) { "Complete" } else { "Not complete" }
+  "{state}: {counts.searchable} searchable, {counts.failed} failed, {counts.unread - counts.failed} waiting."
+}
+
+pub view FolderSheet(folder: Folder) {
+  live outline = outline_of(folder)
+  live tree = tree_view.tree(@outline, on.select: open(value))
+
+  <dialog.Sheet
+    class="folder-sheet"
+    side={:right}
+    aria-label={folder.title}
+    on.close={browsing.close_folder()}
+  >
+    <header>
+      <hgroup>
+        <h2>{folder.title}</h2>
+        <p class="muted">{summary(folder)}</p>
+      </hgroup>
+      <button class="ghost icon" aria-label="Close the folder" on.click={browsing.close_folder()}>
+        <Icon name={icons.x}/>
+      </button>
+    </header>
+    <tree_view.Rows class="files" tree={@tree} label="Files in {folder.title}">
+      view row(it) {
+        <tree_view.TreeRow tree={@tree} row={it}>
+          if document_at(it.id) is some(id) { <File row={it} id={id}/> }
+        </tree_view.TreeRow>
+      }
+    </tree_view.Rows>
+  </dialog.Sheet>
+}
+
+view File(row: tree_view.Row, id: Size) {
+  live status = desk.pile.status(id)
+
+  <span class="file" data-tone={@status.tone()}>
+    <span class="name">{row.label}</span>
+    if not row.detail.is_empty() { <span class="badge">{row.detail}</span> }
+    <small>{wording.status_text(@status)}</small>
+  </span>
+}

@@ -1,0 +1,34 @@
+import test_tabs { css, wait }
+import ./steps { open_practice, run_out, text }
+
+with test_tabs
+
+test "a folder's tree goes down through every layer, and marks the duplicates" {
+  tab = open_practice()
+  run_out(tab)
+  tab.click("Chairman’s mail")
+  expect text(tab, "dialog hgroup p") == "Complete: 6 searchable, 0 failed, 0 waiting."
+  for name in ["voss.mbox", "The consultant.eml", "payments.zip"] {
+    tab.click(css(".file .name", text: name))
+  }
+
+  expect text(tab, ".file .name")
+    == "voss.mbox | Lunch.eml | The consultant.eml | payments.zip | ledger.xlsx | receipt.tif"
+  expect tab.count(css(".file .badge")) == 3
+  tab.click(css(".file .name", text: "receipt.tif"))
+  expect text(tab, ".transcript") == "Received with thanks: one consulting fee."
+  tab.click("Close the document")
+  expect tab.count(css(".file")) == 6
+}
+
+test "the tree shows nothing from inside a locked file, and follows the work while it's open" {
+  tab = open_practice()
+  tab.click("Run")
+  tab.click("Finance drive")
+  expect text(tab, "dialog hgroup p") == "Not complete: 0 searchable, 0 failed, 3 waiting."
+  wait(10s)
+  tab.click(css(".file .name", text: "payments.zip"))
+  expect text(tab, ".file .name")
+    == "budget.xlsx | payments.zip | ledger.xlsx | receipt.tif | private.zip"
+  expect text(tab, ".file[data-tone=failed] small") == "Locked with a password"
+}
