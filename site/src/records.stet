@@ -2,6 +2,7 @@
 import widgets/tabs
 import ./desk
 import ./duplicates { Duplicates }
+import ./ending { Ending }
 import ./estimate { Estimate }
 import ./failures { Failures }
 import ./wall { Wall }
@@ -17,6 +18,7 @@ var section = Section.folders
 
 pub view Records() {
   <section class="records" aria-label="The pile">
+    if desk.is_finished { <Ending/> }
     <tabs.Tabs
       id="records"
       aria-label="The pile"

@@ -1,0 +1,45 @@
+import test_tabs { css, open_tab, wait }
+import ./steps { open_practice, run_out, text }
+
+with test_tabs
+
+test "what was missed is only revealed once there's nothing left to retry" {
+  tab = open_practice()
+  expect tab.count(css(".ending")) == 0
+  run_out(tab)
+  expect text(tab, ".ending h2") == "Every folder is complete, after 14 min."
+  expect text(tab, ".ending p").ends_with("3 files are listed as failed, and 3 can be retried.")
+  for _ in 0..2 {
+    expect not tab.is_visible("Show what the reporters missed")
+    tab.click("Retry them")
+    wait(5s)
+  }
+
+  tab.click("Show what the reporters missed")
+  expect tab.texts(css(".ending li")) == [
+    "Inês missed nothing in the folders searched.",
+    "Moussa missed nothing in the folders searched.",
+    "Katrin missed nothing in the folders searched.",
+    "Lucía missed nothing in the folders searched.",
+    "Tom missed 1 document. water-damaged.tif says: Senator Quill has agreed to the terms.",
+  ]
+}
+
+test "the full-size trove can be played to its end" {
+  set_time_limit(180s)
+  tab = open_tab("/")
+  tab.click("Balance workers")
+  tab.click("16×")
+  wait(40s)
+  expect tab.count(css(".outlook.complete")) == 12
+  expect text(tab, ".saved li:nth-child(4) .found strong") == "No hits"
+  for _ in 0..2 {
+    tab.click("Retry them")
+    wait(10s)
+  }
+
+  expect text(tab, ".saved .found strong").ends_with("1 hit | No hits")
+  beyond_repair = text(tab, ".legend [data-tone=failed] dd")
+  expect text(tab, ".saved li:last-child .blind-spot")
+    .starts_with("{beyond_repair} known documents remain unread.")
+}
