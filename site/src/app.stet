@@ -5,6 +5,7 @@ import ./browsing
 import ./document_view { DocumentDialog }
 import ./folder_view { FolderSheet }
 import ./growth { Growth }
+import ./help { Help }
 import ./masthead { Masthead }
 import ./overview { Overview }
 import ./pipeline { Pipeline }
@@ -12,7 +13,7 @@ import ./records { Records }
 import ./search_panel { SearchPanel }
 
 view Page() {
-  <div class="console">
+  <div class="console" on.keydown={help.press(event)}>
     <Masthead/>
     <main>
       <div class="summary"><Overview/><Growth/></div>
@@ -22,6 +23,7 @@ view Page() {
     </main>
     if browsing.folder is some(folder) { <FolderSheet folder={folder}/> }
     if browsing.document is some(id) { <DocumentDialog id={id}/> }
+    <Help/>
     <toasts.ToastList/>
     <tooltips.Tooltips/>
   </div>

@@ -2,13 +2,14 @@
 import icons { Icon }
 import widgets/menus
 import ./desk { Speed }
+import ./help
 import ./shift { clock_text }
 
 pub view Masthead() {
   <header class="masthead">
     <hgroup>
       <h1>"How Much Is Searchable"</h1>
-      <p>"The Orsolo Shipping leak, a made-up trove"</p>
+      <p>"A made-up leak, and you’re its data editor"</p>
     </hgroup>
     <div class="clock-controls">
       <span class="clock" class.running={not desk.is_paused and desk.is_anyone_busy}>
@@ -43,5 +44,8 @@ pub view Masthead() {
       <menus.MenuItem on.click={desk.start_new_trove()}>"With a new trove"</menus.MenuItem>
       <menus.MenuItem on.click={desk.start_practice()}>"With a tiny practice trove"</menus.MenuItem>
     </menus.Menu>
+    <button class="ghost icon" aria-label="How it works" data-tip="How it works" on.click={help.open()}>
+      <Icon name={icons.info}/>
+    </button>
   </header>
 }

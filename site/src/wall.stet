@@ -13,7 +13,9 @@ pub view Wall() {
   // The practice trove leaves most folders empty.
   live used = Folder.all.filter(folder => not desk.pile.known_in([folder]).is_empty())
 
-  if searching.answer is not none { <SearchKey/> }
+  if searching.answer is not none { <SearchKey/> } else {
+    <p class="key muted">"Each tile is a document that you can open, and each dot is one that’s expected. Promote a folder with ↑ to have it read first."</p>
+  }
   <ul class="wall">
     for folder in @used { <FolderCard folder={folder}/> }
   </ul>
