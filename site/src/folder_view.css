@@ -5,4 +5,4 @@ header { display: flex; align-items: start; justify-content: space-between; gap:
 .file { display: flex; flex: 1; align-items: center; gap: 7px; min-width: 0 }
 .file::before { content: ""; flex: none; width: 10px; height: 10px; background: var(--tone) }
 .name { overflow: hidden; text-overflow: ellipsis }
-.file small { margin-left: auto; color: var(--muted-foreground) }
+.file small { white-space: nowrap; margin-left: auto; color: var(--muted-foreground) }

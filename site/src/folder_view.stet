@@ -18,18 +18,17 @@ fn outline_of(folder: Folder) -> trees.Tree {
       id: "{at}",
       label: trove.documents[trove.locations[at].document].name,
       detail: if copies[trove.locations[at].document] > 1 { "duplicate" } else { "" },
+      starts_open: trove.locations[at].inside is none,
     },
     at => trove.locations[at].inside.map(outer => "{outer}"),
   )
 }
 
-fn document_at(row_id: Str) -> Size? {
-  desk.pile.trove.locations.get(try row_id.to_int())?.document
+fn location_of(row_id: Str) -> Size {
+  Size.of(row_id.to_int() else -1) else panic("a row's id comes from outline_of")
 }
 
-fn open(row_id: Str) {
-  if document_at(row_id) is some(id) { browsing.open_document(id) }
-}
+fn document_of(row_id: Str) -> Size { desk.pile.trove.locations[location_of(row_id)].document }
 
 fn summary(folder: Folder) -> Text {
   counts = tally.of(desk.pile, desk.pile.known_in([folder]))
@@ -39,7 +38,8 @@ fn summary(folder: Folder) -> Text {
 
 pub view FolderSheet(folder: Folder) {
   live outline = outline_of(folder)
-  live tree = tree_view.tree(@outline, on.select: open(value))
+  live tree = tree_view.tree(@outline, on.select: browsing.open_document(document_of(value)))
+  live unread_inside = desk.pile.unread_inside()
 
   <dialog.Sheet
     class="folder-sheet"
@@ -59,19 +59,22 @@ pub view FolderSheet(folder: Folder) {
     <tree_view.Rows class="files" tree={@tree} label="Files in {folder.title}">
       view row(it) {
         <tree_view.TreeRow tree={@tree} row={it}>
-          if document_at(it.id) is some(id) { <File row={it} id={id}/> }
+          <File row={it} unread_inside={@unread_inside[location_of(it.id)]}/>
         </tree_view.TreeRow>
       }
     </tree_view.Rows>
   </dialog.Sheet>
 }
 
-view File(row: tree_view.Row, id: Size) {
-  live status = desk.pile.status(id)
+view File(row: tree_view.Row, unread_inside: Int) {
+  live status = desk.pile.status(document_of(row.id))
 
   <span class="file" data-tone={@status.tone()}>
     <span class="name">{row.label}</span>
     if not row.detail.is_empty() { <span class="badge">{row.detail}</span> }
-    <small>{wording.status_text(@status)}</small>
+    <small>
+      {wording.status_text(@status)}
+      if unread_inside > 0 { <b>", {unread_inside} unread inside"</b> }
+    </small>
   </span>
 }

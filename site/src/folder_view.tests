@@ -1,5 +1,5 @@
 import test_tabs { css, wait }
-import ./steps { open_practice, run_out, text }
+import ./steps { open_practice, run_out, step, text }
 
 with test_tabs
 
@@ -8,9 +8,7 @@ test "a folder's tree goes down through every layer, and marks the duplicates" {
   run_out(tab)
   tab.click("Chairman’s mail")
   expect text(tab, "dialog hgroup p") == "Complete: 6 searchable, 0 failed, 0 waiting."
-  for name in ["voss.mbox", "The consultant.eml", "payments.zip"] {
-    tab.click(css(".file .name", text: name))
-  }
+  for name in ["The consultant.eml", "payments.zip"] { tab.click(css(".file .name", text: name)) }
 
   expect text(tab, ".file .name")
     == "voss.mbox | Lunch.eml | The consultant.eml | payments.zip | ledger.xlsx | receipt.tif"
@@ -27,8 +25,16 @@ test "the tree shows nothing from inside a locked file, and follows the work whi
   tab.click("Finance drive")
   expect text(tab, "dialog hgroup p") == "Not complete: 0 searchable, 0 failed, 3 waiting."
   wait(10s)
-  tab.click(css(".file .name", text: "payments.zip"))
   expect text(tab, ".file .name")
     == "budget.xlsx | payments.zip | ledger.xlsx | receipt.tif | private.zip"
   expect text(tab, ".file[data-tone=failed] small") == "Locked with a password"
+}
+
+test "a file that's been read says how much is still unread inside it" {
+  tab = open_practice()
+  step(tab, 9)
+  tab.click("Chairman’s mail")
+
+  // Both emails have just been opened, and the zip file in one was read in another folder.
+  expect text(tab, ".file small") == "Searchable, 2 unread inside | To index | To index"
 }

@@ -110,6 +110,20 @@ pub fn Pile.locations_in(self, folder: Folder) -> List<Size> {
   found
 }
 
+// For each location, the unread files that have been found inside it, at any depth.
+pub fn Pile.unread_inside(self) -> List<Int> {
+  var counts = List.filled(@is_found.size, 0)
+
+  // A file comes after the one that holds it, so going backward finishes the inner counts first.
+  for at, location in reverse @trove.locations {
+    outer = location.inside else continue
+    if not @is_found[at] { continue }
+    counts[outer] += counts[at] + (if @status(location.document) == :searchable { 0 } else { 1 })
+  }
+
+  counts
+}
+
 // How many copies of each document have been found.
 pub fn Pile.copy_counts(self) -> List<Int> {
   var counts = List.filled(@progress.size, 0)
