@@ -41,12 +41,31 @@ test "the chart's lines end at the searchable, known and estimated totals" {
 
   // The axes run to 30 minutes and 20 documents, and the totals are 5, 12 and 14.
   expect text(tab, ".growth .tick") == "0 | 10 | 20 | Mon 08:00 | Mon 08:30"
-  expect points(tab, "polygon.searchable").ends_with(" 72.0,90.0 72.0,120")
-  expect points(tab, "polygon.known").starts_with("0,120 0.0,72.0 9.0,72.0 18.0,72.0 27.0,60.0 ")
-  expect points(tab, "polygon.known").ends_with(" 72.0,48.0 72.0,120")
-  expect points(tab, "polyline.expected").ends_with(" 72.0,36.0")
+  expect points(tab, "polygon.searchable").ends_with(" 72.0,112.5 72.0,150")
+  expect points(tab, "polygon.known").starts_with("0,150 0.0,90.0 9.0,90.0 18.0,90.0 27.0,75.0 ")
+  expect points(tab, "polygon.known").ends_with(" 72.0,60.0 72.0,150")
+  expect points(tab, "polyline.expected").ends_with(" 72.0,45.0")
 }
 
 fn points(tab: test_tabs.BrowserTab, selector: Str) -> Text {
   tab.attribute(css(selector), "points") else ""
+}
+
+test "every tab fits a phone" {
+  set_time_limit(120s)
+  tab = open_tab("/")
+  tab.resize(360, 740)
+  tab.click("Pause")
+  for number in 1..=4 {
+    tab.click(css("[role=tab]:nth-child({number})"))
+    expect not tab.overflows_horizontally(css("html"))
+  }
+
+  tab.click("“Halcyon”")
+  expect not tab.overflows_horizontally(css("html"))
+}
+
+test "random use never breaks the page" {
+  set_time_limit(180s)
+  open_practice().run_random_steps(120)
 }

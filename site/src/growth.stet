@@ -3,7 +3,7 @@ import ./desk
 import ./shift { Reading, clock_text }
 
 const width = 270
-const height = 120
+const height = 150
 
 // The axes end at round numbers, so that the chart isn't rescaled at every minute.
 data Axes { minutes: Int, documents: Int }
@@ -32,7 +32,7 @@ fn Axes.area(self, readings: [Reading], count: fn(Reading) -> Int) -> Text {
 
 // The labels beside the lines' ends are pushed apart, upward, when the lines are close.
 fn Axes.label_heights(self, now: Reading) -> [F64; 3] {
-  searchable = min(@y(now.searchable) + 4.0, F64(height))
+  searchable = (@y(now.searchable) + 4.0).clamp(18.0, F64(height))
   known = min(@y(now.known) + 4.0, searchable - 12.0)
   [searchable, known, min(@y(now.expected) + 4.0, known - 12.0)]
 }
@@ -44,7 +44,7 @@ pub view Growth() {
   live labels = @axes.label_heights(@now)
   live label_x = @axes.x(@now.minute) + 6.0
 
-  <svg class="growth" viewBox="-36 -30 400 168" role="img" aria-label="The pile’s growth over time">
+  <svg class="growth" viewBox="-36 -18 396 186" role="img" aria-label="The pile’s growth over time">
     for count in [0, @axes.documents / 2, @axes.documents] {
       <line class="grid" x2={width} y1={@axes.y(count)} y2={@axes.y(count)}/>
       <text class="tick" x="-5" y={@axes.y(count) + 3.0} text-anchor="end">

@@ -53,7 +53,7 @@ fn Inventor.attachments(edit self, least: Int, most: Int) -> List<Size> {
   var ids = List<Size>()
   for _ in 0..@rng.between(least, most) {
     kind = @pick([Kind.letter, :letter, :sheet, :scan])
-    ids.push(@new_or_duplicate(kind))
+    @add_file(edit ids, kind)
   }
 
   ids
@@ -61,8 +61,14 @@ fn Inventor.attachments(edit self, least: Int, most: Int) -> List<Size> {
 
 fn Inventor.several(edit self, kind: Kind, least: Int, most: Int) -> List<Size> {
   var ids = List<Size>()
-  for _ in 0..@rng.between(least, most) { ids.push(@new_or_duplicate(kind)) }
+  for _ in 0..@rng.between(least, most) { @add_file(edit ids, kind) }
   ids
+}
+
+// Two copies never lie side by side, where their paths would be the same.
+fn Inventor.add_file(edit self, edit ids: List<Size>, kind: Kind) {
+  id = @new_or_duplicate(kind)
+  if not ids.has(id) { ids.push(id) }
 }
 
 fn Inventor.new_or_duplicate(edit self, kind: Kind) -> Size {

@@ -15,7 +15,7 @@ test "a kind of file only holds later kinds, and all its contents have a locatio
 
   for at, location in made.locations {
     document = made.documents[location.document]
-    expect inside[at] == document.contents
+    expect inside[at] == document.contents and Set.of(inside[at]).size == inside[at].size
     expect document.contents.all(id => Int(made.documents[id].kind) > Int(document.kind))
   }
 }

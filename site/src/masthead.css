@@ -11,7 +11,7 @@
   border-bottom: 3px double var(--unread);
 }
 
-hgroup { display: flex; flex-wrap: wrap; align-items: baseline; gap: 0 14px; margin-right: auto }
+hgroup { display: flex; flex: 1 1 20rem; flex-wrap: wrap; align-items: baseline; gap: 0 14px }
 h1 { font-size: 1.6rem; letter-spacing: -0.01em }
 hgroup p { color: var(--muted-foreground) }
 

@@ -44,7 +44,12 @@ pub view Masthead() {
       <menus.MenuItem on.click={desk.start_new_trove()}>"With a new trove"</menus.MenuItem>
       <menus.MenuItem on.click={desk.start_practice()}>"With a tiny practice trove"</menus.MenuItem>
     </menus.Menu>
-    <button class="ghost icon" aria-label="How it works" data-tip="How it works" on.click={help.open()}>
+    <button
+      class="ghost icon"
+      aria-label="How it works"
+      data-tip="How it works"
+      on.click={help.open()}
+    >
       <Icon name={icons.info}/>
     </button>
   </header>

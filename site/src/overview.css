@@ -10,7 +10,7 @@
 }
 
 h2 { font-size: 1.5rem; font-weight: 600; line-height: 1.15 }
-.caveat { margin-top: 6px; color: var(--muted-foreground); line-height: 1.35 }
+.caveat { margin-top: 6px; color: var(--muted-foreground); line-height: 1.35; min-height: 2.7em }
 
 .bands { display: flex; gap: 1px; height: 22px }
 .bands span { flex-basis: 0; min-width: 2px; background: var(--tone); transition: flex-grow 0.2s linear }

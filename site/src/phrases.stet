@@ -91,11 +91,11 @@ pub const leads: List<Phrase> = [
     "Halcyon Holdings kauft die SHIP für einen Dollar.",
   ],
   [
-    "The owner of Halcyon must not be named.",
-    "O dono da Halcyon não pode ser identificado.",
-    "No se debe nombrar al dueño de Halcyon.",
-    "Le propriétaire de Halcyon ne doit pas être nommé.",
-    "Der Eigentümer von Halcyon darf nicht genannt werden.",
+    "Nobody in PORT may learn who owns Halcyon.",
+    "Ninguém em PORT pode saber quem é o dono da Halcyon.",
+    "Nadie en PORT debe saber quién es el dueño de Halcyon.",
+    "Personne à PORT ne doit savoir à qui appartient Halcyon.",
+    "Niemand in PORT darf erfahren, wem Halcyon gehört.",
   ],
   [
     "Book the SUM dollars for the harbor master as a consulting fee.",

@@ -10,10 +10,10 @@ test "the reporters' searches follow the work, with their hits and blind spots" 
   run_out(tab)
   expect text(tab, ".saved .found strong") == "2 hits | No hits | 2 hits | No hits | No hits"
   expect tab.texts(css(".saved .blind-spot")) == [
-    "3 known documents remain unread where it looked, and 0 elsewhere. 1 unopened file may hold more.",
-    "0 known documents remain unread where it looked, and 3 elsewhere.",
-    "0 known documents remain unread where it looked, and 3 elsewhere.",
-    "1 known document remains unread where it looked, and 2 elsewhere. 1 unopened file may hold more.",
+    "3 known documents remain unread in its folders, and 0 elsewhere. 1 unopened file may hold more.",
+    "0 known documents remain unread in its folders, and 3 elsewhere.",
+    "0 known documents remain unread in its folders, and 3 elsewhere.",
+    "1 known document remains unread in its folders, and 2 elsewhere. 1 unopened file may hold more.",
     "3 known documents remain unread. 1 unopened file may hold more.",
   ]
 }

@@ -38,7 +38,7 @@ test "a search can be narrowed to a folder, and still counts what's unread elsew
   tab.click(role(:option, "Panama mail"))
   expect text(tab, ".results .found") == "No hits in 0 searchable documents"
   expect text(tab, ".results .blind-spot")
-    == "1 known document remains unread where it looked, and 6 elsewhere. About 2 more are still to be found."
+    == "1 known document remains unread in its folders, and 6 elsewhere. Its unopened files probably hold 2 more."
   expect tab.count(css(".folder.left-out")) == 3
 }
 

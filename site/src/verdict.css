@@ -6,7 +6,8 @@
 .sight span { flex-basis: 0; transition: flex-grow 0.2s linear }
 .seen { background: var(--searchable) }
 .unread { background: var(--unread) }
-.hidden { background: radial-gradient(var(--expected) 1px, transparent 1.4px) 0 0 / 4.5px 4.5px }
+.unread.any { min-width: 3px }
+.beyond { background: radial-gradient(var(--expected) 1px, transparent 1.4px) 0 0 / 4.5px 4.5px }
 
-.blind-spot { color: var(--muted-foreground); font-size: 0.82rem; line-height: 1.35 }
+.blind-spot { color: var(--muted-foreground); font-size: 0.82rem; line-height: 1.35; text-wrap: wrap }
 .empty-handed .blind-spot { color: var(--foreground); font-weight: 600 }

@@ -16,8 +16,8 @@ pub view Verdict(asked: Search, answer: Answer, children: view()) {
     </p>
     <div class="sight" aria-hidden="true">
       <span class="seen" style.flex-grow={@counts.searchable}></span>
-      <span class="unread" style.flex-grow={@counts.unread}></span>
-      <span class="hidden" style.flex-grow={@hidden else 0}></span>
+      <span class="unread" class.any={@counts.unread > 0} style.flex-grow={@counts.unread}></span>
+      <span class="beyond" style.flex-grow={@hidden else 0}></span>
     </div>
     <p class="blind-spot">"{answer.blind_spot()}{beyond(@hidden, @counts.unopened)}"</p>
   </div>
@@ -26,7 +26,7 @@ pub view Verdict(asked: Search, answer: Answer, children: view()) {
 // What can be said of the documents that aren't even known yet.
 fn beyond(hidden: Int?, unopened: Int) -> Text {
   if hidden is some(count) and count > 0 {
-    return " About {count.with_commas()} more are still to be found."
+    return " Its unopened files probably hold {count.with_commas()} more."
   }
 
   if unopened == 0 { return "" }

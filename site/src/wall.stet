@@ -13,8 +13,12 @@ pub view Wall() {
   // The practice trove leaves most folders empty.
   live used = Folder.all.filter(folder => not desk.pile.known_in([folder]).is_empty())
 
-  if searching.answer is not none { <SearchKey/> } else {
-    <p class="key muted">"Each tile is a document that you can open, and each dot is one that’s expected. Promote a folder with ↑ to have it read first."</p>
+  if searching.answer is not none {
+    <SearchKey/>
+  } else {
+    <p class="key muted">
+      "Each tile is a document that you can open, and each dot is one that’s expected. Promote a folder with ↑ to have it read first."
+    </p>
   }
   <ul class="wall">
     for folder in @used { <FolderCard folder={folder}/> }
@@ -107,7 +111,7 @@ view Tiles(folder: Folder, known: List<Size>, hidden: Int) {
   var pointed: Int? = none
   live tones = known.map(id => tone_of(id, folder)) + List.filled(hidden, "expected")
   live grid = mosaic.grid_for(@tones.size, if desk.is_practice { 3 } else { 14 })
-  live pointed_id: Size? = known.get(@pointed else -1)
+  live pointed_id: Size? = if @pointed is some(position) { known.get(position) } else { none }
 
   fn position_of(event: PointerEvent) -> Int {
     @grid.position_at(event.x / event.width, event.y / event.height)
