@@ -14,7 +14,7 @@
   --expected: light-dark(#b3ab99, #6b655a);
 }
 
-body { background: var(--paper); font-variant-numeric: tabular-nums }
+:root, body { background: var(--paper); font-variant-numeric: tabular-nums }
 h1, h2, h3, p, dl, dd, figure { margin: 0 }
 h1, h2, h3 { font-family: var(--font-heading) }
 

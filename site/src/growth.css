@@ -1,4 +1,4 @@
-.growth { width: 100%; max-width: 460px; align-self: end; font-size: 11.5px }
+.growth { width: 100%; max-width: 460px; align-self: center; font-size: 11.5px }
 .grid { stroke: var(--rule) }
 .tick { fill: var(--muted-foreground); font-size: 10.5px }
 .searchable { fill: var(--searchable) }

@@ -31,7 +31,7 @@ hgroup p { color: var(--muted-foreground) }
 
 .clock.running::before { background: var(--searchable) }
 
-@media (max-width: 1100px) {
+@media (max-width: 1180px) {
   .masthead { position: static }
 }
 

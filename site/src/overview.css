@@ -20,7 +20,7 @@ h2 { font-size: 1.5rem; font-weight: 600; line-height: 1.15 }
   background: radial-gradient(var(--tone) 1.2px, transparent 1.6px) 0 0 / 5.5px 5.5px;
 }
 
-.legend { display: flex; flex-wrap: wrap; justify-content: space-between; gap: 6px 10px }
+.legend { display: flex; flex-wrap: wrap; justify-content: space-between; gap: 6px 4px }
 .legend dt { color: var(--muted-foreground); font-size: 0.78rem; white-space: nowrap }
 .legend dd { padding-left: 15px; font-weight: 600 }
 
@@ -33,6 +33,12 @@ h2 { font-size: 1.5rem; font-weight: 600; line-height: 1.15 }
   border-radius: 2px;
   background: var(--tone);
   vertical-align: -1px;
+}
+
+@media (max-width: 1400px) {
+  .share { font-size: 4.2rem }
+  h2 { font-size: 1.3rem }
+  .legend dt { font-size: 0.72rem }
 }
 
 @media (max-width: 640px) {

@@ -5,9 +5,10 @@ h2 { font: 700 1.15rem var(--font-heading) }
 
 .stages { display: grid; grid-template-columns: repeat(4, minmax(0, 1fr)); gap: 12px }
 .stage { display: flex; flex-direction: column; padding: 4px 0 0; border-top: 4px solid var(--tone) }
-.stage > header { display: flex; align-items: center; gap: 6px }
-.stage > header button { order: 3; margin-left: auto }
-h3 { font-size: 1rem }
+.stage > header { display: flex; align-items: center; gap: 4px }
+.badge { padding-inline: 4px; font-size: 0.72rem }
+.stage > header button { margin-left: auto }
+h3 { font-size: 1rem; white-space: nowrap }
 
 .stage :global(.team) { flex: 1; min-height: 34px; margin: 2px 0; padding: 0; gap: 3px; align-content: start }
 .stage :global(.team li) { position: relative; padding: 0; border: 0; border-radius: 50%; background: none }

@@ -83,7 +83,7 @@ view StageWork(stage: Stage) {
     match time_at(stage) {
       none => <strong class="danger">", nobody here"</strong>
       some(0) => ""
-      some(minutes) => ", about {duration_text(minutes)} in all"
+      some(minutes) => ", ~{duration_text(minutes)} left"
     }
   </p>
   <p class="current">

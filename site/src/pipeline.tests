@@ -10,10 +10,10 @@ test "each stage shows its queue, its time and who is idle" {
 
   // The stages have 22, 8, 2 and 8 minutes of work, and three workers each.
   expect tab.texts(css(".work")) == [
-    "4 waiting, about 8 min in all",
-    "3 waiting, about 3 min in all",
-    "0 waiting, about 1 min in all",
-    "1 waiting, about 3 min in all",
+    "4 waiting, ~8 min left",
+    "3 waiting, ~3 min left",
+    "0 waiting, ~1 min left",
+    "1 waiting, ~3 min left",
   ]
   expect text(tab, ".finish") == "At least 8 min to go, which is Mon 08:08."
   expect text(tab, ".current") == "voss.mbox | contrato.tif | Idle | budget.xlsx"

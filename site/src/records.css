@@ -1,4 +1,5 @@
-.records { grid-area: records; --background: var(--paper) }
+.records { grid-area: records }
+.records :global(table) { --background: var(--paper); --card: var(--paper) }
 .records :global([role=tablist]) { border-color: var(--rule) }
 .records :global([role=tabpanel]) { margin: 0; padding: 10px 0 0 }
 

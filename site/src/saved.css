@@ -17,6 +17,6 @@ h3 button::after { content: ""; position: absolute; inset: 0 }
 .remove { position: relative; margin: -4px }
 mark { padding: 0 5px; font-size: 0.75rem; font-weight: 600; white-space: nowrap }
 
-@media (max-width: 1100px) {
-  .saved { grid-template-columns: repeat(auto-fill, minmax(min(290px, 100%), 1fr)) }
+@media (max-width: 1180px) {
+  .saved { grid-template-columns: none; grid-auto-flow: column; grid-auto-columns: 290px; padding-bottom: 6px; overflow-x: auto }
 }

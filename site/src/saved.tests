@@ -10,10 +10,10 @@ test "the reporters' searches follow the work, with their hits and blind spots" 
   run_out(tab)
   expect text(tab, ".saved .found strong") == "2 hits | No hits | 2 hits | No hits | No hits"
   expect tab.texts(css(".saved .blind-spot")) == [
-    "3 known documents remain unread in its folders, and 0 elsewhere. 1 unopened file may hold more.",
-    "0 known documents remain unread in its folders, and 3 elsewhere.",
-    "0 known documents remain unread in its folders, and 3 elsewhere.",
-    "1 known document remains unread in its folders, and 2 elsewhere. 1 unopened file may hold more.",
+    "3 known documents remain unread in these folders, and 0 elsewhere. 1 unopened file may hold more.",
+    "0 known documents remain unread in these folders, and 3 elsewhere.",
+    "0 known documents remain unread in these folders, and 3 elsewhere.",
+    "1 known document remains unread in these folders, and 2 elsewhere. 1 unopened file may hold more.",
     "3 known documents remain unread. 1 unopened file may hold more.",
   ]
 }
@@ -42,8 +42,9 @@ test "promoting a search's folders skips complete ones, and demotes none" {
   expect text(tab, "[data-priority=high] h3") == "Panama mail"
   expect tab.is_disabled("Promote folders")
   tab.click("Saved searches")
+  expect text(tab, ".level") == "Urgent | High"
   tab.click("“consulting fee”")
-  expect tab.is_disabled("Promote folders") and text(tab, ".level") == "Urgent | High"
+  expect tab.is_disabled("Promote folders")
 }
 
 test "a search is saved once, outlasts a reload, and can be removed and brought back" {

@@ -73,7 +73,7 @@ pub fn Answer.blind_spot(self) -> Text {
   place = if @is_everywhere {
     ""
   } else {
-    " in its folders, and {@unread_elsewhere.with_commas()} elsewhere"
+    " in these folders, and {@unread_elsewhere.with_commas()} elsewhere"
   }
 
   "{count}{verb} unread{place}."

@@ -23,5 +23,5 @@ test "a search of some folders counts what's unread in them, and the rest apart"
   settle(edit pile, ["contrato.tif"])
   given = answer(pile, Search { query: "Halcyon", folders: [:panama_mail] })
   expect given.hits.is_empty()
-  expect given.blind_spot() == "1 known document remains unread in its folders, and 6 elsewhere."
+  expect given.blind_spot() == "1 known document remains unread in these folders, and 6 elsewhere."
 }

@@ -9,6 +9,11 @@
 .hits small { margin-left: 8px; color: var(--muted-foreground) }
 .hits p { margin-top: 2px; font: 1.02rem/1.3 var(--font-heading) }
 
-@media (min-width: 1101px) {
+/* Above the folders, a long list of hits would push them out of reach. */
+@media (max-width: 1180px) {
+  .hits { max-height: 20rem; overflow-y: auto }
+}
+
+@media (min-width: 1181px) {
   .search-panel { position: sticky; top: 72px; max-height: calc(100dvh - 76px); margin: -4px; padding: 4px; overflow-y: auto }
 }

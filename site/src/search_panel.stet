@@ -119,12 +119,13 @@ view Hits(ids: List<Size>) {
 
 view Hit(id: Size) {
   document = desk.pile.trove.documents[id]
-  copies = desk.pile.locations_of(id)
+  copies = desk.pile.locations_of(id).map(at => desk.pile.trove.locations[at].folder)
+  folder = copies.first_where(folder => searching.current.scope().has(folder)) else return
 
   <li>
     <DocumentLink id={id}/>
     <small>
-      {desk.pile.trove.locations[copies[0]].folder.title}
+      {folder.title}
       if copies.size > 1 {
         " and {(copies.size - 1).with_noun("other place", "other places")}"
       }

@@ -38,8 +38,8 @@ test "a search can be narrowed to a folder, and still counts what's unread elsew
   tab.click(role(:option, "Panama mail"))
   expect text(tab, ".results .found") == "No hits in 0 searchable documents"
   expect text(tab, ".results .blind-spot")
-    == "1 known document remains unread in its folders, and 6 elsewhere. Its unopened files probably hold 2 more."
-  expect tab.count(css(".folder.left-out")) == 3
+    == "1 known document remains unread in these folders, and 6 elsewhere. About 2 more are expected here."
+  expect text(tab, ".folder h3, .key i") == "It leaves out 11 folders. | Panama mail"
 }
 
 test "a word that's only in the original language is shown there" {

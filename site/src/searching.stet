@@ -17,10 +17,6 @@ pub live answer: Answer? = if @current.has_words() {
 
 pub live hits = Set.of(@answer?.hits else [])
 
-pub fn leaves_out(folder: Folder) -> Bool {
-  @answer is not none and not @current.scope().has(folder)
-}
-
 pub fn set_query(query: Str) { @current.query = query }
 
 pub fn set_folders(take chosen: List<Folder>) { @current.folders = chosen }
