@@ -7,7 +7,7 @@ import ./shift { duration_text }
 import ./trove { Stage }
 import ./wording
 
-data Row { id: Int, name: Text, copies: Int, folders: Text, priority: Text, status: Text }
+data Row { id: Size, name: Text, copies: Int, folders: Text, priority: Text, status: Text }
 Row is fields.Fields
 
 fn all_rows() -> List<Row> {

@@ -6,7 +6,7 @@ import ./desk
 import ./document_view { DocumentLink }
 import ./wording
 
-data Row { id: Int, name: Text, folder: Text, problem: Text, tries: Text, next: Text }
+data Row { id: Size, name: Text, folder: Text, problem: Text, tries: Text, next: Text }
 Row is fields.Fields
 
 fn row_for(id: Size) -> Row {

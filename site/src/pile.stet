@@ -18,6 +18,11 @@ pub type Pile {
   claim every method {
     every id, was in old @progress { @progress[id].status.step() >= was.status.step() }
   }
+  // No location that has been found is ever forgotten.
+  claim every method {
+    identical(@trove, old @trove)
+      and every at, was_found in old @is_found { @is_found[at] or not was_found }
+  }
 
 // A file is found exactly when it lies loose in a folder, or the file that holds it has been found
 // and opened.
@@ -139,6 +144,10 @@ pub fn Pile.folder_priority(self, folder: Folder) -> Priority {
 }
 
 pub fn Pile.set_priority(edit self, folder: Folder, priority: Priority) {
+  claim every other: Folder {
+    @folder_priority(other) == if other == folder { priority } else { old @folder_priority(other) }
+  }
+
   @promotions[folder] = priority
 }
 

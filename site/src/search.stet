@@ -10,6 +10,10 @@ pub data Search { query: Text = "", folders: List<Folder> = [] }
 pub Search is Json
 
 pub fn Search.scope(self) -> List<Folder> {
+  claim every folder: Folder {
+    result.has(folder) == (@folders.is_empty() or @folders.has(folder))
+  }
+
   Folder.all.filter(folder => @folders.is_empty() or @folders.has(folder))
 }
 

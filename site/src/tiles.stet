@@ -17,7 +17,8 @@ fn tone_of(id: Size) -> Text {
   }
 }
 
-pub view Tiles(folder: Folder, known: List<Size>, hidden: Int) {
+// The picture is for the pointer. The keyboard reaches the same documents by the folder's tree.
+pub view Tiles(known: List<Size>, hidden: Int) {
   var pointed: Int? = none
   live tones = known.map(id => tone_of(id)) + List.filled(hidden, "expected")
   live grid = mosaic.grid_for(@tones.size, if desk.is_practice { 3 } else { 14 })
@@ -32,8 +33,7 @@ pub view Tiles(folder: Folder, known: List<Size>, hidden: Int) {
       class="tiles"
       class.pointing={@pointed_id is not none}
       viewBox="0 0 {@grid.columns} {@grid.rows}"
-      role="img"
-      aria-label="The documents in {folder.title}"
+      role="presentation"
       on.pointermove={@pointed = position_of(event)}
       on.pointerleave={@pointed = none}
       on.click={if known.get(position_of(event)) is some(id) { browsing.open_document(id) }}

@@ -31,7 +31,7 @@ view FolderCard(folder: Folder) {
       <h3><button class="plain" on.click={browsing.open_folder(folder)}>{folder.title}</button></h3>
       <PriorityButtons folder={folder} priority={@priority}/>
     </header>
-    <Tiles folder={folder} known={@known} hidden={@hidden else 0}/>
+    <Tiles known={@known} hidden={@hidden else 0}/>
     <p class="counts">
       <span>"{@counts.searchable} of {@counts.known()} searchable"</span>
       if @counts.failed > 0 { <span class="danger">"{@counts.failed} failed"</span> }
