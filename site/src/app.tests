@@ -1,5 +1,5 @@
 import test_tabs { css, open_tab, wait }
-import ./steps { open_practice, run_out, step, text }
+import ./steps { open_practice, run_out, step, text, weight }
 
 with test_tabs
 
@@ -68,4 +68,16 @@ test "every tab fits a phone" {
 test "random use never breaks the page" {
   set_time_limit(180s)
   open_practice().run_random_steps(120)
+}
+
+test "the real share counts the expected documents, and so does the bar" {
+  tab = open_practice()
+  step(tab, 9)
+
+  // The first mailbox has turned out to hold five documents, so the second should too.
+  expect text(tab, ".share") == "50%"
+  expect text(tab, ".caveat")
+    == "Unopened files probably hold 5 more, so the real share is nearer 35%."
+  tones = ["searchable", "index", "open", "failed", "expected"]
+  expect tones.filter_map(tone => weight(tab, ".bands [data-tone={tone}]")) == [6, 2, 1, 3, 5]
 }

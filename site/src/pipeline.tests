@@ -39,3 +39,14 @@ test "with nobody on a stage the clock stops and says why, until the workers are
   wait(5s)
   expect text(tab, ".finish, .share") == "76% | Nothing is waiting."
 }
+
+test "the finish is set by the slowest stage, counting the expected work" {
+  tab = open_practice()
+  step(tab, 9)
+  for _ in 0..2 { tab.click("Add a worker to Open") }
+
+  // Indexing has three known documents and five expected ones, and still has its three workers.
+  expect text(tab, ".finish") == "About 3 min to go, which is Mon 08:12."
+  expect text(tab, ".badge.warning") == "Slowest"
+  expect text(tab, ".stage[data-tone=index] .badge") == "Slowest"
+}

@@ -1,5 +1,5 @@
 import test_tabs { css, open_tab, role, wait }
-import ./steps { open_practice, run_out, step, text }
+import ./steps { open_practice, run_out, step, text, weight }
 
 with test_tabs
 
@@ -66,4 +66,24 @@ test "a long list of hits comes a page at a time, and survives a change of trove
   tab.click("Start over")
   tab.click("With a tiny practice trove")
   expect text(tab, ".results .found") == "No hits in 0 searchable documents"
+}
+
+test "a search's bar is split into what's searchable, unread and expected" {
+  tab = open_practice()
+  step(tab, 8)
+  tab.type("Search the trove", "halcyon")
+  parts = ["seen", "unread", "beyond"]
+
+  // No email has been opened yet, so the search offers no number for what's beyond.
+  expect parts.filter_map(part => weight(tab, ".sight .{part}")) == [5, 7, 0]
+  expect text(tab, ".results .blind-spot").ends_with("4 unopened files may hold more.")
+  step(tab, 1)
+  expect parts.filter_map(part => weight(tab, ".sight .{part}")) == [6, 6, 5]
+}
+
+test "a duplicate's hit names a folder that was searched" {
+  tab = open_practice()
+  run_out(tab)
+  tab.click("“Halcyon”")
+  expect text(tab, ".hits small").ends_with("Finance drive and 1 other place")
 }

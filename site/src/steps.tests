@@ -20,3 +20,9 @@ pub fn run_out(tab: BrowserTab) {
 }
 
 pub fn text(tab: BrowserTab, selector: Str) -> Text { tab.texts(css(selector)).join(" | ") }
+
+// The share of a bar that one of its parts is given.
+pub fn weight(tab: BrowserTab, selector: Str) -> Int? {
+  (_, amount) = (try tab.attribute(css(selector), "style")).cut(':')
+  (try amount).replace(";", "").trim().to_int()
+}

@@ -35,3 +35,9 @@ test "a promoted folder is opened first" {
   step(tab, 8)
   expect text(tab, "[data-folder=panama_mail] .counts") == "0 of 2 searchable"
 }
+
+test "failed files aren't among those that a folder has to go" {
+  tab = open_practice()
+  step(tab, 3)
+  expect text(tab, ".outlook") == "Size unknown | 1 to go | 3 to go | Size unknown"
+}
