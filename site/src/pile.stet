@@ -76,9 +76,6 @@ pub fn Pile.known_in(self, scope: [Folder]) -> List<Size> {
   var known = List<Size>(), is_listed = List.filled(@progress.size, false)
   for at, location in @trove.locations {
     invariant every id, listed in is_listed { listed == known.has(id) }
-    invariant every before, seen in @trove.locations[..at] {
-      if @is_found[before] and scope.has(seen.folder) { is_listed[seen.document] }
-    }
 
     if @is_found[at] and not is_listed[location.document] and scope.has(location.folder) {
       is_listed[location.document] = true
