@@ -1,7 +1,6 @@
 // The saved searches, each kept up to date with its hits and its blind spot.
 import icons { Icon }
 import ./desk
-import ./folders { Folder }
 import ./reporters
 import ./search { Search }
 import ./searching
@@ -42,7 +41,7 @@ view SavedSearch(saved: Search, children: view()) {
   <li>
     <header>
       <h3><button class="plain" on.click={open()}>"“{saved.query.trim()}”"</button></h3>
-      <small>{scope_text(saved.scope())}</small>
+      <small>{scope_text(saved)}</small>
     </header>
     <p class="owner">children()</p>
     <Verdict asked={saved} answer={@answer}>
@@ -51,10 +50,10 @@ view SavedSearch(saved: Search, children: view()) {
   </li>
 }
 
-fn scope_text(scope: [Folder]) -> Text {
-  if scope.size == Folder.all.size {
+fn scope_text(saved: Search) -> Text {
+  if saved.is_everywhere() {
     "all folders"
   } else {
-    scope.size.with_noun("folder", "folders")
+    saved.scope().size.with_noun("folder", "folders")
   }
 }

@@ -9,12 +9,18 @@ import ./words
 pub data Search { query: Text = "", folders: List<Folder> = [] }
 pub Search is Json
 
+pub fn Search.is_everywhere(self) -> Bool {
+  claim result == every folder: Folder { @folders.is_empty() or @folders.has(folder) }
+
+  @folders.is_empty() or Folder.all.all(folder => @folders.has(folder))
+}
+
 pub fn Search.scope(self) -> List<Folder> {
   claim every folder: Folder {
     result.has(folder) == (@folders.is_empty() or @folders.has(folder))
   }
 
-  Folder.all.filter(folder => @folders.is_empty() or @folders.has(folder))
+  if @is_everywhere() { Folder.all } else { Folder.all.filter(folder => @folders.has(folder)) }
 }
 
 pub fn Search.has_words(self) -> Bool { not words.terms(@query).is_empty() }
@@ -33,6 +39,8 @@ pub type Answer {
   pub readonly unread_elsewhere: Int,
   is_everywhere: Bool,
 }
+  // A sentence that gives just one number leaves no unread document out.
+  claim if @is_everywhere { @unread_elsewhere == 0 }
 
 pub fn answer(pile: Pile, search: Search) -> Answer {
   spec in_scope = pile.known_in(search.scope())
@@ -47,15 +55,16 @@ pub fn answer(pile: Pile, search: Search) -> Answer {
   claim result.tally.unread == in_scope.count(id => pile.status(id) != :searchable)
   claim result.tally.unread + result.unread_elsewhere
     == pile.known().count(id => pile.status(id) != :searchable)
+  claim result.is_everywhere == every folder: Folder { search.scope().has(folder) }
+  claim result.tally == tally.of(pile, in_scope)
 
-  scope = search.scope()
-  known = pile.known_in(scope)
+  known = pile.known_in(search.scope())
   counts = tally.of(pile, known)
   Answer {
     hits: hits_among(pile, known, words.terms(search.query)),
     tally: counts,
     unread_elsewhere: pile.known().count(id => pile.status(id) != :searchable) - counts.unread,
-    is_everywhere: scope.size == Folder.all.size,
+    is_everywhere: search.is_everywhere(),
   }
 }
 
@@ -66,11 +75,18 @@ fn hits_among(pile: Pile, ids: [Size], wanted: [Text]) -> List<Size> {
 }
 
 pub fn Answer.headline(self) -> Text {
+  claim if @hits.is_empty() {
+    result == "No hits"
+  } else {
+    result == @hits.size.with_noun("hit", "hits")
+  }
+
   if @hits.is_empty() { "No hits" } else { @hits.size.with_noun("hit", "hits") }
 }
 
 pub fn Answer.blind_spot(self) -> Text {
   claim result.starts_with("{@tally.unread.with_commas()} known document")
+  claim result == blind_spot_text(@tally.unread, @unread_elsewhere, @is_everywhere)
 
   count = "{@tally.unread.with_commas()} known document"
   verb = if @tally.unread == 1 { " remains" } else { "s remain" }
@@ -81,6 +97,32 @@ pub fn Answer.blind_spot(self) -> Text {
   }
 
   "{count}{verb} unread{place}."
+}
+
+// The four sentences that a blind spot can be, each written out in full.
+spec fn blind_spot_text(here: Int, elsewhere: Int, is_everywhere: Bool) -> Str {
+  (n, m) = (here.with_commas(), elsewhere.with_commas())
+  match (is_everywhere, here == 1) {
+    (true, true) => "{n} known document remains unread."
+    (true, false) => "{n} known documents remain unread."
+    (false, true) => "{n} known document remains unread in these folders, and {m} elsewhere."
+    (false, false) => "{n} known documents remain unread in these folders, and {m} elsewhere."
+  }
+}
+
+// Whatever is searched for, and wherever, the sentence accounts for every unread document in the
+// pile. It gives one number only if no folder was left out.
+pub proof fn the_sentence_counts_every_unread_document(pile: Pile, search: Search) {
+  spec in_all = pile.known().count(id => pile.status(id) != :searchable)
+  spec here = pile.known_in(search.scope()).count(id => pile.status(id) != :searchable)
+  claim if answer(pile, search) returns given {
+    given.blind_spot()
+      == if every folder: Folder { search.scope().has(folder) } {
+        blind_spot_text(in_all, 0, true)
+      } else {
+        blind_spot_text(here, in_all - here, false)
+      }
+  }
 }
 
 // A search that reports nothing unread has missed nothing. That's so of every copy that's really in

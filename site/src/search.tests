@@ -25,3 +25,22 @@ test "a search of some folders counts what's unread in them, and the rest apart"
   expect given.hits.is_empty()
   expect given.blind_spot() == "1 known document remains unread in these folders, and 6 elsewhere."
 }
+
+test "a search that leaves out any folder says what's unread elsewhere" {
+  pile = practice_pile()
+
+  // The practice trove's folders are the first, second, third and fifth, with 1, 3, 3 and 1 files.
+  chosen = each(1..=11)
+  here = [1, 4, 7, 7, 8, 8, 8, 8, 8, 8, 8][chosen - 1]
+  given = answer(pile, Search { query: "Halcyon", folders: Folder.all[..chosen] })
+  expect given.blind_spot().starts_with("{here} known document")
+  expect given.blind_spot().ends_with(" unread in these folders, and {8 - here} elsewhere.")
+}
+
+test "choosing every folder is the same as choosing none, but twelve repeats of one isn't" {
+  pile = practice_pile()
+  expect answer(pile, Search { query: "x", folders: Folder.all.reversed() }).blind_spot()
+    == "8 known documents remain unread."
+  expect answer(pile, Search { query: "x", folders: List.filled(12, Folder.finance) }).blind_spot()
+    == "3 known documents remain unread in these folders, and 5 elsewhere."
+}

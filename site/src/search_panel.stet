@@ -90,7 +90,7 @@ view Results(answer: Answer) {
         if searching.is_saved { "Saved" } else { "Save" }
       </button>
       // Promoting every folder would change nothing.
-      if @scope.size < Folder.all.size {
+      if not searching.current.is_everywhere() {
         <button
           class="small"
           disabled={desk.promotable(@scope).is_empty()}

@@ -87,3 +87,21 @@ test "a duplicate's hit names a folder that was searched" {
   tab.click("“Halcyon”")
   expect text(tab, ".hits small").ends_with("Finance drive and 1 other place")
 }
+
+test "a search of all but one folder says what's unread in that one, and still does once saved" {
+  tab = open_practice()
+  tab.type("Search the trove", "unicorn")
+  for folder in Folder.all {
+    if folder == :lisbon_files { continue }
+    tab.type("Folders to search", folder.title)
+    tab.click(role(:option, folder.title))
+  }
+
+  sentence = "5 known documents remain unread in these folders, and 3 elsewhere."
+  expect text(tab, ".results .blind-spot") == "{sentence} 4 unopened files may hold more."
+  tab.click("Save")
+  tab.click("Saved searches")
+  expect text(tab, ".saved header small")
+    == "11 folders | 4 folders | 3 folders | 3 folders | 3 folders | all folders"
+  expect text(tab, ".saved li:first-child .blind-spot").starts_with(sentence)
+}

@@ -16,6 +16,14 @@ pub fn of(pile: Pile, ids: [Size]) -> Tally {
   claim result.searchable == ids.count(id => pile.status(id) == :searchable)
   claim result.unread == ids.count(id => pile.status(id) != :searchable)
   claim result.known() == ids.size
+  claim result.failed == ids.count(id => pile.status(id) is :failed(_))
+  claim result.unopened == ids.count(id => pile.status(id) is :waiting(:open) | :failed(:open))
+  claim every stage: Stage {
+    result.waiting[stage.step] == ids.count(id => pile.status(id) == :waiting(stage))
+  }
+
+  // Every unread document shows somewhere, as failed or as waiting at a stage.
+  claim result.unread == result.failed + result.waiting.sum()
 
   searchable = ids.count(id => pile.status(id) == :searchable)
   Tally {
