@@ -33,7 +33,7 @@ pub live reading = @shift.reading()
 pub live failures = @pile.failures()
 pub live retryable = @failures.filter(id => @pile.progress[id].can_retry())
 pub live is_anyone_busy = @shift.is_anyone_busy()
-pub live is_finished = @totals.unread == @totals.failed
+pub live is_finished = @totals.is_settled()
 
 fn invented_shift(seed: Int) -> Shift {
   var started = Shift(invent.trove(seed))

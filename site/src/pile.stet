@@ -233,3 +233,34 @@ pub proof fn nothing_hides_in_a_complete_folder(pile: Pile, at: Size) {
     nothing_hides_in_a_complete_folder(pile, outer)
   }
 }
+
+// Whether a document is searchable or listed as failed, and the same goes for all that it holds,
+// unless it failed to open. It goes by the documents' contents, and not by their locations.
+pub spec fn Pile.is_accounted_for(self, id: Size, listed: [Size]) -> Bool {
+  decreases id
+
+  document = @trove.documents.get(id) else return false
+  status = @progress[id].status
+  (status == :searchable or (status is :failed(_) and listed.has(id)))
+    and (status == :failed(:open)
+      or every inner in document.contents { @is_accounted_for(inner, listed) })
+}
+
+// The brief's first rule, for each file that has been found in a complete folder. Those that lie
+// loose in it always have been.
+pub proof fn all_that_a_complete_folder_holds_is_accounted_for(pile: Pile, at: Size) {
+  require at < pile.trove.locations.size and pile.is_found[at]
+  require pile.is_complete(pile.trove.locations[at].folder)
+  decreases pile.trove.locations[at].document
+
+  spec id = pile.trove.locations[at].document
+  claim pile.is_accounted_for(id, pile.failures())
+
+  if pile.status(id) != :failed(:open) {
+    prove every inner in pile.trove.documents[id].contents {
+      pile.is_accounted_for(inner, pile.failures())
+    } by {
+      all_that_a_complete_folder_holds_is_accounted_for(pile, pile.trove.location_inside(at, inner))
+    }
+  }
+}

@@ -3,6 +3,7 @@ import json { Json }
 import ./folders { Folder }
 import ./pile { Pile }
 import ./tally { Tally }
+import ./trove
 import ./words
 
 // With no folders chosen, a search covers them all.
@@ -140,5 +141,34 @@ pub proof fn no_blind_spot_means_nothing_is_missed(pile: Pile, search: Search, a
 
   if pile.trove.locations[at].inside is some(outer) {
     no_blind_spot_means_nothing_is_missed(pile, search, outer)
+  }
+
+  if answer(pile, search) returns given and given.tally.unread == 0 {
+    known = pile.known_in(search.scope())
+    count_range(known, other => pile.status(other) != :searchable)
+    prove pile.is_found[at]
+    prove pile.is_known_in(id, search.scope())
+    prove known.has(id)
+  }
+}
+
+// The same, for whatever the files in those folders hold, going by their contents and their text.
+pub proof fn no_blind_spot_means_nothing_nested_is_missed(
+  pile: Pile,
+  search: Search,
+  at: Size,
+  id: Size,
+) {
+  require at < pile.trove.locations.size and search.scope().has(pile.trove.locations[at].folder)
+  require pile.trove.holds(pile.trove.locations[at].document, id)
+  claim if answer(pile, search) returns given and given.tally.unread == 0 {
+    given.hits.has(id) == words.matches(pile.trove.documents[id].words(), words.terms(search.query))
+  }
+
+  trove.every_nested_file_has_a_location(pile.trove, at, id)
+  folder = pile.trove.locations[at].folder
+  if pile.trove.locations.find_where(it => it.document == id and it.folder == folder)
+      is some(nested) {
+    no_blind_spot_means_nothing_is_missed(pile, search, nested)
   }
 }

@@ -1,4 +1,5 @@
 // Counts of some known documents, by how far they've come.
+import ./folders { Folder }
 import ./pile { Pile }
 import ./trove { Stage }
 
@@ -22,6 +23,8 @@ pub fn of(pile: Pile, ids: [Size]) -> Tally {
     result.waiting[stage.step] == ids.count(id => pile.status(id) == :waiting(stage))
   }
 
+  claim result.is_settled() == ids.all(id => pile.status(id).is_settled())
+
   // Every unread document shows somewhere, as failed or as waiting at a stage.
   claim result.unread == result.failed + result.waiting.sum()
 
@@ -36,6 +39,33 @@ pub fn of(pile: Pile, ids: [Size]) -> Tally {
 }
 
 pub fn Tally.known(self) -> Int { @searchable + @unread }
+
+// Whether nothing is waiting at any stage.
+pub fn Tally.is_settled(self) -> Bool { @unread == @failed }
+
+// The page says "Every folder is complete" by the totals, and that agrees with each folder's own
+// card.
+pub proof fn settled_totals_mean_every_folder_is_complete(pile: Pile) {
+  claim if of(pile, pile.known()) returns totals {
+    totals.is_settled() == every folder: Folder { pile.is_complete(folder) }
+  }
+
+  prove every at, location in pile.trove.locations {
+    if pile.is_found[at] {
+      pile.is_known_in(location.document, Folder.all) and pile.known().has(location.document)
+    }
+  }
+
+  prove every at, location in pile.trove.locations {
+    if pile.is_found[at] and pile.is_complete(location.folder) {
+      pile.status(location.document).is_settled()
+    }
+  }
+
+  if pile.known().first_where(id => not pile.status(id).is_settled()) is some(id) {
+    prove pile.is_known_in(id, Folder.all)
+  }
+}
 
 // Rounds down, so that 100% is never shown while something is missing.
 pub fn percent(part: Size, whole: Int) -> Int {

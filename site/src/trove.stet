@@ -53,6 +53,9 @@ pub fn Document.minutes_at(self, stage: Stage) -> Int {
   }
 }
 
+// The name and the text in both languages, in the form that searches compare.
+pub fn Document.words(self) -> Text { words.normalize("{@name} {@english} {@original}") }
+
 // The sentence that best shows why a query finds the document, in English if that has one.
 pub fn Document.excerpt(self, query: Str) -> Text {
   words.sentence_with(@english, query) else words.sentence_with(@original, query) else copy @english
@@ -69,41 +72,147 @@ pub type Trove {
   pub readonly words: List<Text> = [],
 }
   claim @words.size == @documents.size
+  claim every id, document in @documents { @words[id] == document.words() }
+  // No file holds itself, however deep down.
+  claim every id, document in @documents {
+    every inner in document.contents { inner < id }
+  }
   claim every location in @locations { location.document < @documents.size }
   claim every at, location in @locations {
     if location.inside is some(outer) { outer < at and @locations[outer].folder == location.folder }
   }
+  // Inside each copy of a file lie copies of just what that file holds, no fewer and no more.
+  claim every at, location in @locations {
+    every id: Size {
+      copies_inside(@locations, at, id)
+        == @documents[location.document].contents.count(inner => inner == id)
+    }
+  }
+
+spec fn copies_inside(locations: [Location], outer: Size, id: Size) -> Int {
+  locations.count(location => location.document == id and location.inside == some(outer))
+}
 
 pub fn Trove.new() -> Trove { Trove {} }
 
 // Returns the document's id. Add a container after its contents, since it names them by their ids.
 pub fn Trove.add(edit self, take document: Document) -> Size {
-  @words.push(words.normalize("{document.name} {document.english} {document.original}"))
+  require document.contents.all(inner => inner < @documents.size)
+  claim result == old @documents.size and @documents == old @documents + [old document]
+  claim @locations == old @locations
+
+  @words.push(document.words())
   @documents.push(document)
   @documents.size - 1
 }
 
 // Puts a copy of a document in a folder, which gives a location to everything inside it too.
 pub fn Trove.file(edit self, document: Size, folder: Folder) {
+  require document < @documents.size
+  claim @documents == old @documents and (old @locations).is_prefix_of(@locations)
+  claim @locations.has(Location { document, folder, inside: none })
+  claim every at in old @locations.size..@locations.size {
+    @locations[at].folder == folder
+      and (@locations[at].inside is none) == (at == old @locations.size)
+  }
+
   var pending: List<Location> = [Location { document, folder, inside: none }]
   while pending.pop() is some(location) {
+    invariant (old @locations).is_prefix_of(@locations)
+    invariant if @locations.size == old @locations.size {
+      pending == [Location { document, folder, inside: none }]
+    } else {
+      @locations[old @locations.size] == Location { document, folder, inside: none }
+        and every next in pending { next.inside is not none }
+    }
+
+    invariant every at in old @locations.size..@locations.size {
+      @locations[at].folder == folder
+        and (@locations[at].inside is none) == (at == old @locations.size)
+    }
+
+    invariant every next in pending {
+      next.document < @documents.size
+        and next.folder == folder
+        and if next.inside is some(outer) {
+          outer < @locations.size and @locations[outer].folder == folder
+        }
+    }
+
+    invariant every at, placed in @locations {
+      placed.document < @documents.size
+        and if placed.inside is some(outer) {
+          outer < at and @locations[outer].folder == placed.folder
+        }
+    }
+
+    invariant every at, placed in @locations {
+      every id: Size {
+        copies_inside(@locations, at, id) + copies_inside(pending, at, id)
+          == @documents[placed.document].contents.count(inner => inner == id)
+      }
+    }
+
     at = @locations.size
-    @place(location)
-    for id in reverse @documents[location.document].contents {
+    @locations.push(location)
+    contents = @documents[location.document].contents
+    spec others = pending
+    for done, id in reverse contents {
+      invariant every outer: Size {
+        every wanted: Size {
+          copies_inside(pending, outer, wanted)
+            == copies_inside(others, outer, wanted)
+              + if outer == at { contents[done..].count(inner => inner == wanted) } else { 0 }
+        }
+      }
+
+      invariant every next in pending {
+        next.document < @documents.size
+          and next.folder == folder
+          and (next.inside is some(outer)
+            and outer < @locations.size
+            and @locations[outer].folder == folder)
+      }
+
       pending.push(Location { document: id, folder, inside: at })
     }
   }
 }
 
-fn Trove.place(edit self, location: Location) {
-  require location.document < @documents.size
-  require if location.inside is some(outer) {
-    outer < @locations.size and @locations[outer].folder == location.folder
-  } else {
-    true
+// Whether a document is this one, or is nested in it at any depth. It goes by the documents'
+// contents alone, so it can be used to check the locations.
+pub spec fn Trove.holds(self, outer: Size, id: Size) -> Bool {
+  decreases outer
+
+  document = @documents.get(outer) else return false
+  outer == id or any inner in document.contents { @holds(inner, id) }
+}
+
+// Finds where a file's copy lies inside a copy of its container.
+pub spec fn Trove.location_inside(self, outer: Size, id: Size) -> Size {
+  require outer < @locations.size and @documents[@locations[outer].document].contents.has(id)
+  claim result < @locations.size
+  claim @locations[result]
+    == Location { document: id, folder: @locations[outer].folder, inside: outer }
+
+  prove copies_inside(@locations, outer, id) > 0
+
+  @locations.find_where(location => location.document == id and location.inside == some(outer))
+    else 0
+}
+
+// However deep a file is nested, it has a location in each folder that its container is in.
+pub proof fn every_nested_file_has_a_location(trove: Trove, at: Size, id: Size) {
+  require at < trove.locations.size and trove.holds(trove.locations[at].document, id)
+  decreases trove.locations[at].document
+  claim any location in trove.locations {
+    location.document == id and location.folder == trove.locations[at].folder
   }
 
-  @locations.push(location)
+  contents = trove.documents[trove.locations[at].document].contents
+  if contents.first_where(inner => trove.holds(inner, id)) is some(inner) {
+    every_nested_file_has_a_location(trove, trove.location_inside(at, inner), id)
+  }
 }
 
 // The names that lead to a location, from its folder down to the file that holds it.

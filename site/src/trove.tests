@@ -24,3 +24,12 @@ test "a document only takes time at the stages that it needs" {
   expect Stage.all.map(stage => scan.minutes_at(stage)) == [0, 6, 3, 1]
   expect Stage.all.map(stage => mailbox.minutes_at(stage)) == [8, 0, 0, 1]
 }
+
+test "a file that's held twice by one container, and again beside it, has three locations" {
+  var made = Trove()
+  memo = made.add(Document { name: "memo.pdf", kind: :letter })
+  zip = made.add(Document { name: "a.zip", kind: :archive, contents: [memo, memo] })
+  made.file(made.add(Document { name: "b.eml", kind: :email, contents: [zip, memo] }), :legal)
+  expect paths_of(made, "memo.pdf")
+    == ["Legal drive > b.eml > a.zip", "Legal drive > b.eml > a.zip", "Legal drive > b.eml"]
+}
