@@ -14,6 +14,7 @@ pub type Pile {
 }
   claim @progress.size == @trove.documents.size
   claim is_all_that_shows(@is_found, @trove, @progress)
+  claim every id, now in @progress { now.fits(@trove.documents[id]) }
   // No document ever goes back to a stage that it has passed.
   claim every method {
     every id, was in old @progress { @progress[id].status.step() >= was.status.step() }
@@ -53,6 +54,11 @@ fn discover(trove: Trove, progress: [Progress]) -> List<Bool> {
 }
 
 pub fn Pile.new(take trove: Trove) -> Pile {
+  claim identical(result.trove.documents, old trove.documents)
+    and identical(result.trove.locations, old trove.locations)
+  claim every id, now in result.progress { now == Progress.start(result.trove.documents[id]) }
+  claim every folder: Folder { result.folder_priority(folder) == :normal }
+
   progress = trove.documents.map(document => Progress.start(document))
   is_found = discover(trove, progress)
   Pile { trove: Frozen.of(trove), progress, is_found }
@@ -145,6 +151,8 @@ pub fn Pile.set_priority(edit self, folder: Folder, priority: Priority) {
     @folder_priority(other) == if other == folder { priority } else { old @folder_priority(other) }
   }
 
+  claim identical(@progress, old @progress) and identical(@is_found, old @is_found)
+
   @promotions[folder] = priority
 }
 
@@ -181,6 +189,8 @@ pub fn Pile.work_on(edit self, ids: [Size]) {
     @progress[id] == if ids.has(id) { was.after_a_minute(@trove.documents[id]) } else { was }
   }
 
+  claim every folder: Folder { @folder_priority(folder) == old @folder_priority(folder) }
+
   for id in ids {
     @progress[id] = @progress[id].after_a_minute(@trove.documents[id])
   }
@@ -199,7 +209,21 @@ pub fn Pile.failures(self) -> List<Size> {
   @known().filter(id => @status(id) is :failed(_))
 }
 
-pub fn Pile.retry(edit self, id: Size) { @progress[id] = @progress[id].after_retry() }
+pub fn Pile.retry(edit self, id: Size) {
+  // A failed file with a try left waits again where it failed, and keeps its count of failures.
+  spec was = old @progress[id]
+  claim @progress[id].status == match was.status {
+    :failed(stage) if was.failures < 3 => Status.waiting(stage)
+    else => was.status
+  }
+
+  claim @progress[id].failures == was.failures
+  claim @progress == (old @progress).with_item_at(id, was.after_retry())
+  claim identical(@is_found, old @is_found)
+  claim every folder: Folder { @folder_priority(folder) == old @folder_priority(folder) }
+
+  @progress[id] = @progress[id].after_retry()
+}
 
 pub fn Pile.is_complete(self, folder: Folder) -> Bool {
   claim result == every at, location in @trove.locations {

@@ -33,3 +33,15 @@ test "a file that has failed three times stays failed" {
 
   expect progress.after_retry().status == :failed(:scan)
 }
+
+test "a file that's beyond repair takes one, two and three times as long, and then no more" {
+  scan = Document { name: "a.tif", kind: :scan, damage: Damage { stage: :scan, failures: 99 } }
+  var progress = Progress.start(scan), failed_at = List<Int>()
+  for minute in 1..=50 {
+    before = progress.failures
+    progress = progress.after_retry().after_a_minute(scan)
+    if progress.failures > before { failed_at.push(minute) }
+  }
+
+  expect failed_at == [2, 6, 12]
+}
