@@ -53,6 +53,16 @@ pub fn in_hand(pile: Pile, crew: [Worker], stage: Stage) -> List<Size> {
   ids
 }
 
+pub fn is_anyone_busy(pile: Pile, crew: [Worker]) -> Bool {
+  claim result == any at, location in pile.trove.locations {
+    pile.is_found[at]
+      and pile.status(location.document) is :waiting(stage)
+      and headcount(crew, stage) > 0
+  }
+
+  Stage.all.any(stage => not in_hand(pile, crew, stage).is_empty())
+}
+
 // Everyone works for a minute. They all choose first, so that nothing passes two stages at once.
 pub fn work_a_minute(edit pile: Pile, crew: [Worker]) {
   // What's in hand gets one minute however many copies it has, and nothing else changes.
@@ -61,8 +71,20 @@ pub fn work_a_minute(edit pile: Pile, crew: [Worker]) {
     pile.progress[id] == if is_in_hand { was.after_a_minute(pile.trove.documents[id]) } else { was }
   }
 
+  claim identical(pile.trove, old pile.trove)
+  claim every folder: Folder {
+    pile.folder_priority(folder) == (old pile).folder_priority(folder)
+  }
+
+  claim every id in 0..pile.progress.size {
+    0 <= pile.minutes_given_to(id) - (old pile).minutes_given_to(id) <= 1
+  }
+
+  claim if is_anyone_busy(old pile, crew) { pile.minutes_given() > (old pile).minutes_given() }
+
   var ids = List<Size>()
   for stage in Stage.all { ids.append(in_hand(pile, crew, stage)) }
+  prove if is_anyone_busy(pile, crew) { ids.size > 0 and pile.status(ids[0]) is :waiting(_) }
   pile.work_on(ids)
 }
 

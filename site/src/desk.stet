@@ -60,11 +60,9 @@ pub fn step() {
   @shift.advance(1)
 }
 
-pub fn set_priority(folder: Folder, priority: Priority) {
-  @shift.pile.set_priority(folder, priority)
-}
+pub fn set_priority(folder: Folder, priority: Priority) { @shift.set_priority(folder, priority) }
 
-pub fn retry(id: Size) { @shift.pile.retry(id) }
+pub fn retry(id: Size) { @shift.retry(id) }
 
 pub fn retry_all() {
   for id in copy @retryable { retry(id) }

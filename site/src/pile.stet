@@ -1,7 +1,7 @@
 // What the newsroom knows of a trove: which files have come to light, and how far each has got.
 // Progress is kept for each document and not for each copy, so a duplicate is processed once.
 import ./folders { Folder, Priority }
-import ./progress { Progress, Status }
+import ./progress { Progress, Status, minutes_needed, work_adds_up }
 import ./trove { Location, Stage, Trove }
 
 pub type Pile {
@@ -152,6 +152,7 @@ pub fn Pile.set_priority(edit self, folder: Folder, priority: Priority) {
   }
 
   claim identical(@progress, old @progress) and identical(@is_found, old @is_found)
+  claim @minutes_given() == (old self).minutes_given()
 
   @promotions[folder] = priority
 }
@@ -182,6 +183,51 @@ pub fn Pile.priorities(self) -> List<Priority> {
   highest
 }
 
+// The minutes of work that one document has had.
+pub spec fn Pile.minutes_given_to(self, id: Int) -> Int {
+  opaque
+
+  @progress[id].minutes_given(@trove.documents[id])
+}
+
+// The same for the whole pile, with each duplicate counted once.
+pub spec fn Pile.minutes_given(self) -> Int {
+  range_list(0, @progress.size).sum(id => @minutes_given_to(id))
+}
+
+// The most work that a trove can be given, if every failure is retried.
+pub spec fn most_minutes(trove: Trove) -> Int {
+  range_list(0, trove.documents.size).sum(id => minutes_needed(trove.documents[id]))
+}
+
+pub proof fn work_is_limited(pile: Pile) {
+  claim every id in 0..pile.progress.size {
+    0 <= pile.minutes_given_to(id) <= minutes_needed(pile.trove.documents[id])
+  }
+
+  claim 0 <= pile.minutes_given() <= most_minutes(pile.trove)
+
+  prove every id in 0..pile.progress.size {
+    0 <= pile.minutes_given_to(id) <= minutes_needed(pile.trove.documents[id])
+  } by {
+    work_adds_up(pile.progress[id], pile.trove.documents[id])
+  }
+}
+
+// If one of the first `count` documents has had more work, and none less, then so have they in all.
+proof fn more_for_one_is_more_in_all(was: Pile, now: Pile, count: Int) {
+  require 0 <= count <= was.progress.size and count <= now.progress.size
+  require every id in 0..count { now.minutes_given_to(id) >= was.minutes_given_to(id) }
+  decreases count
+
+  spec gain = range_list(0, count).sum(id => now.minutes_given_to(id))
+    - range_list(0, count).sum(id => was.minutes_given_to(id))
+  claim gain >= 0
+  claim every id in 0..count { gain >= now.minutes_given_to(id) - was.minutes_given_to(id) }
+
+  if count > 0 { more_for_one_is_more_in_all(was, now, count - 1) }
+}
+
 // Gives a minute of work to each of these documents.
 pub fn Pile.work_on(edit self, ids: [Size]) {
   proved require ids.all_distinct(id => id) and every id in ids { id < @progress.size }
@@ -190,12 +236,22 @@ pub fn Pile.work_on(edit self, ids: [Size]) {
   }
 
   claim every folder: Folder { @folder_priority(folder) == old @folder_priority(folder) }
+  claim every id, was in old @progress {
+    @minutes_given_to(id)
+      == (old self).minutes_given_to(id)
+        + (if ids.has(id) and was.status is :waiting(_) { 1 } else { 0 })
+  }
+
+  claim if ids.any(id => (old @progress)[id].status is :waiting(_)) {
+    @minutes_given() > (old self).minutes_given()
+  }
 
   for id in ids {
     @progress[id] = @progress[id].after_a_minute(@trove.documents[id])
   }
 
   @is_found = discover(@trove, @progress)
+  proof more_for_one_is_more_in_all(old self, self, @progress.size)
 }
 
 // The list of failures, which leaves out no failed file that has been found.
@@ -220,6 +276,11 @@ pub fn Pile.retry(edit self, id: Size) {
   claim @progress[id].failures == was.failures
   claim @progress == (old @progress).with_item_at(id, was.after_retry())
   claim identical(@is_found, old @is_found)
+  claim every other in 0..@progress.size {
+    @minutes_given_to(other) == (old self).minutes_given_to(other)
+  }
+
+  claim @minutes_given() == (old self).minutes_given()
   claim every folder: Folder { @folder_priority(folder) == old @folder_priority(folder) }
 
   @progress[id] = @progress[id].after_retry()

@@ -1,12 +1,23 @@
 // One run through a trove: the pile, the workers, the clock, and how the totals have moved.
 import ./crew { Worker }
+import ./folders { Folder, Priority }
 import ./forecast
 import ./pile { Pile }
 import ./trove { Stage, Trove }
 
 pub data Reading { minute: Int, searchable: Int, known: Int, expected: Int }
 
-pub data Shift { pile: Pile, workers: List<Worker>, minute: Int = 0, history: List<Reading> = [] }
+// The page can move the workers as it likes, but only changes the pile by the methods here.
+pub type Shift {
+  pub readonly pile: Pile,
+  pub workers: List<Worker>,
+  pub readonly minute: Int = 0,
+  pub readonly history: List<Reading> = [],
+}
+  // No document has had more minutes than the clock shows, however many copies it has.
+  claim every id in 0..@pile.progress.size { @pile.minutes_given_to(id) <= @minute }
+  // No minute has gone by without some work.
+  claim 0 <= @minute <= @pile.minutes_given()
 
 pub fn Shift.new(take trove: Trove) -> Shift {
   var shift = Shift { pile: Pile(trove), workers: crew.starting_crew() }
@@ -24,12 +35,41 @@ pub fn Shift.reading(self) -> Reading {
   }
 }
 
-pub fn Shift.is_anyone_busy(self) -> Bool {
-  Stage.all.any(stage => not crew.in_hand(@pile, @workers, stage).is_empty())
+pub fn Shift.is_anyone_busy(self) -> Bool { crew.is_anyone_busy(@pile, @workers) }
+
+pub fn Shift.set_priority(edit self, folder: Folder, priority: Priority) {
+  claim @pile.folder_priority(folder) == priority
+  claim identical(@pile.progress, old @pile.progress)
+
+  @pile.set_priority(folder, priority)
+}
+
+pub fn Shift.retry(edit self, id: Size) {
+  claim @pile.progress
+    == (old @pile.progress).with_item_at(id, (old @pile.progress[id]).after_retry())
+
+  @pile.retry(id)
 }
 
 // The clock stands still while nobody has anything to do.
 pub fn Shift.advance(edit self, minutes: Int) {
+  claim 0 <= @minute - old @minute <= max(minutes, 0)
+  claim @minute - old @minute >= minutes or not @is_anyone_busy()
+  claim if not (old self).is_anyone_busy() { identical(self, old self) }
+  claim identical(@workers, old @workers) and identical(@pile.trove, old @pile.trove)
+  claim every folder: Folder {
+    @pile.folder_priority(folder) == old @pile.folder_priority(folder)
+  }
+
+  claim every id in 0..@pile.progress.size {
+    0 <= @pile.minutes_given_to(id) - (old @pile).minutes_given_to(id) <= @minute - old @minute
+  }
+
+  // Each of those minutes is one of the crew's own, so the claims about the queues hold for it.
+  claim before crew.work_a_minute(_, workers) { workers == old @workers }
+  claim never uses Pile.work_on except [crew.work_a_minute]
+  claim never uses Pile.retry
+
   for _ in 0..minutes {
     if not @is_anyone_busy() { return }
     crew.work_a_minute(edit @pile, @workers)
@@ -38,6 +78,17 @@ pub fn Shift.advance(edit self, minutes: Int) {
     // The chart is stretched widest at the start, so that's when it needs every minute.
     if @minute < 30 or @minute % 5 == 0 { @history.push(@reading()) }
   }
+}
+
+// The work comes to an end. However the editor steers and retries, the clock can't pass a time
+// that the trove sets. And if every stage has a worker, it only stops when all is complete.
+pub proof fn the_work_comes_to_an_end(shift: Shift) {
+  claim shift.minute <= pile.most_minutes(shift.pile.trove)
+  claim if every stage: Stage { crew.headcount(shift.workers, stage) > 0 } {
+    shift.is_anyone_busy() == not every folder: Folder { shift.pile.is_complete(folder) }
+  }
+
+  pile.work_is_limited(shift.pile)
 }
 
 // The time of day, for work that began at eight on a Monday morning.
