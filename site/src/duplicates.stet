@@ -12,7 +12,7 @@ Row is fields.Fields
 
 fn all_rows() -> List<Row> {
   (copies, priorities) = (desk.pile.copy_counts(), desk.pile.priorities())
-  desk.pile.known().filter(id => copies[id] > 1).map(id => Row {
+  desk.pile.duplicates().map(id => Row {
     id,
     name: desk.pile.trove.documents[id].name,
     copies: copies[id],

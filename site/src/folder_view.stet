@@ -6,6 +6,7 @@ import widgets/dialog
 import ./browsing
 import ./desk
 import ./folders { Folder }
+import ./nesting
 import ./tally
 import ./wording
 
@@ -39,7 +40,7 @@ fn summary(folder: Folder) -> Text {
 pub view FolderSheet(folder: Folder) {
   live outline = outline_of(folder)
   live tree = tree_view.tree(@outline, on.select: browsing.open_document(document_of(value)))
-  live unread_inside = desk.pile.unread_inside()
+  live unread_inside = nesting.unread_inside(desk.pile)
 
   <dialog.Sheet
     class="folder-sheet"

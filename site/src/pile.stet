@@ -94,11 +94,19 @@ pub fn Pile.known_in(self, scope: [Folder]) -> List<Size> {
 
 pub fn Pile.known(self) -> List<Size> { @known_in(Folder.all) }
 
+pub spec fn Pile.copies_of(self, id: Int) -> Int {
+  range_list(0, @is_found.size).count(at => @is_found[at] and @trove.locations[at].document == id)
+}
+
 // Every place where the document has turned up so far.
 pub fn Pile.locations_of(self, id: Size) -> List<Size> {
   claim every at, location in @trove.locations {
     result.has(at) == (@is_found[at] and location.document == id)
   }
+
+  claim result.size == @copies_of(id)
+  claim every at in result { at < @trove.locations.size }
+  claim result.all_distinct(at => at)
 
   var found = List<Size>()
   for at, location in @trove.locations {
@@ -110,6 +118,18 @@ pub fn Pile.locations_of(self, id: Size) -> List<Size> {
 
 // Every copy that has been found in a folder, at any depth.
 pub fn Pile.locations_in(self, folder: Folder) -> List<Size> {
+  claim every at, location in @trove.locations {
+    result.has(at) == (@is_found[at] and location.folder == folder)
+  }
+
+  claim every at in result { at < @trove.locations.size }
+  claim result.all_distinct(at => at)
+
+  // They make a tree, since the file that holds each one is listed too.
+  claim every at in result {
+    if @trove.locations[at].inside is some(outer) { result.has(outer) }
+  }
+
   var found = List<Size>()
   for at, location in @trove.locations {
     if @is_found[at] and location.folder == folder { found.push(at) }
@@ -118,28 +138,27 @@ pub fn Pile.locations_in(self, folder: Folder) -> List<Size> {
   found
 }
 
-// For each location, the unread files that have been found inside it, at any depth.
-pub fn Pile.unread_inside(self) -> List<Int> {
-  var counts = List.filled(@is_found.size, 0)
-
-  // A file comes after the one that holds it, so going backward finishes the inner counts first.
-  for at, location in reverse @trove.locations {
-    outer = location.inside else continue
-    if not @is_found[at] { continue }
-    counts[outer] += counts[at] + (if @status(location.document) == :searchable { 0 } else { 1 })
-  }
-
-  counts
-}
-
 // How many copies of each document have been found.
 pub fn Pile.copy_counts(self) -> List<Int> {
+  claim result.size == @progress.size
+  claim every id, count in result { count == @copies_of(id) }
+
   var counts = List.filled(@progress.size, 0)
   for at, location in @trove.locations {
     if @is_found[at] { counts[location.document] += 1 }
   }
 
   counts
+}
+
+// The documents that have been found in more than one place.
+pub fn Pile.duplicates(self) -> List<Size> {
+  claim every id in 0..@progress.size { result.has(id) == (@copies_of(id) > 1) }
+  claim every id in result { id < @progress.size }
+  claim result.all_distinct(id => id)
+
+  copies = @copy_counts()
+  @known().filter(id => copies[id] > 1)
 }
 
 pub fn Pile.folder_priority(self, folder: Folder) -> Priority {

@@ -48,3 +48,13 @@ test "a duplicate inherits a folder's priority once it's found there, and loses 
   pile.set_priority(:panama_mail, :normal)
   expect pile.priorities()[contract] == :high
 }
+
+test "a copy counts only once it's found, in the totals and in its folder's tree" {
+  var pile = practice_pile()
+  contract = id_of(pile, "contrato.tif")
+  expect pile.copy_counts()[contract] == 1 and pile.duplicates().is_empty()
+  expect pile.locations_in(:panama_mail).size == 1
+  settle(edit pile, ["rios.mbox", "Saludos.eml"])
+  expect pile.copy_counts()[contract] == 2 and pile.duplicates() == [contract]
+  expect pile.locations_in(:panama_mail).size == 3
+}
