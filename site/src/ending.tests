@@ -29,8 +29,12 @@ test "the full-size trove can be played to its end" {
   set_time_limit(180s)
   tab = open_tab("/")
   tab.click("Balance workers")
+  expect text(tab, ".finish") == "About 14 h 2 min to go, which is Tue 00:12."
   tab.click("16×")
   wait(40s)
+
+  // So that promise was 69 minutes late.
+  expect text(tab, ".clock, .ending h2") == "Mon 23:03 | Every folder is complete, after 15 h 3 min."
   expect tab.count(css(".outlook.complete")) == 12
   expect text(tab, ".saved li:nth-child(4) .found strong") == "No hits"
   for _ in 0..2 {

@@ -5,15 +5,25 @@ import ./trove { Stage }
 
 // The time that a stage's own workers need. It's none if there's work and nobody to do it.
 pub fn time_at(stage: Stage, workers: [Worker], minutes: [Int]) -> Int? {
+  claim (result is none) == (minutes[stage.step] != 0 and headcount(workers, stage) == 0)
+  claim if result is some(time) and headcount(workers, stage) > 0 {
+    (time - 1) * headcount(workers, stage) < minutes[stage.step] <= time * headcount(workers, stage)
+  }
+
   work = minutes[stage.step]
   hands = headcount(workers, stage)
   if work == 0 { return 0 }
   if hands == 0 { none } else { work.ceil_div(hands) }
 }
 
-// The stages run side by side, so the whole job takes at least as long as this one does.
+// The stages run side by side, so this one's time stands for the whole job's.
 pub fn slowest(workers: [Worker], minutes: [Int]) -> Stage {
   Stage.all.max_by(stage => time_at(stage, workers, minutes) else Int.max_value()) else :open
+}
+
+// The time that the page shows. It's only as good as `minutes`, so it can be early or late.
+pub fn time_to_finish(workers: [Worker], minutes: [Int]) -> Int? {
+  time_at(slowest(workers, minutes), workers, minutes)
 }
 
 // Moves one worker to a stage, from the one that would still finish soonest without them.
@@ -37,6 +47,9 @@ fn time_with_one_fewer(stage: Stage, workers: [Worker], minutes: [Int]) -> Int {
 // Shares the workers out by the work that remains. Every stage keeps one, since a retry or a wrong
 // estimate can bring work to any of them.
 pub fn balanced(workers: [Worker], minutes: [Int]) -> List<Worker> {
+  claim result.size == workers.size
+  claim every at, worker in result { worker.name == workers[at].name }
+
   var wanted = [1; 4]
   for _ in 4..workers.size {
     neediest = Stage.all.max_by(stage => minutes[stage.step] * 1000 / wanted[stage.step]) else break

@@ -1,4 +1,8 @@
 import ./crew { starting_crew }
+import ./forecast
+import ./invent
+import ./shift { Shift }
+import ./folders { Folder }
 
 fn headcounts(workers: [Worker]) -> List<Int> { Stage.all.map(stage => headcount(workers, stage)) }
 
@@ -32,4 +36,31 @@ test "balancing keeps every worker, staffs every stage, and is stable" (
   expect moved.map(worker => copy worker.name) == workers.map(worker => copy worker.name)
   expect headcounts(moved).all(count => count >= 1)
   expect balanced(moved, minutes) == moved
+}
+
+fn promised_finish(shift: Shift) -> Int {
+  left = time_to_finish(shift.workers, forecast.of(shift.pile).minutes)
+  shift.minute + (left else panic("every stage has a worker"))
+}
+
+// At the opening minute, these troves' promises run from 180 minutes early to 123 late. README.md
+// has the spread over more troves, some of which are further out.
+test "the finishing time is near the real one, and within ten minutes once all is opened" {
+  set_time_limit(120s)
+  var shift = Shift(invent.trove(each(1..=6)))
+  is_balanced = each(false, true)
+  shift.advance(130)
+  if is_balanced {
+    shift.workers = balanced(shift.workers, forecast.of(shift.pile).minutes)
+  }
+
+  at_first = promised_finish(shift)
+  while not crew.queue(shift.pile, :open).is_empty() { shift.advance(5) }
+  (opened_at, once_opened) = (shift.minute, promised_finish(shift))
+  shift.advance(10_000)
+
+  real = shift.minute
+  expect Folder.all.all(folder => shift.pile.is_complete(folder)) and opened_at < real - 60
+  expect (at_first - real).abs() * 100 <= (real - 130) * if is_balanced { 20 } else { 15 }
+  expect (once_opened - real).abs() <= 10
 }
