@@ -119,9 +119,12 @@ fn basis_for(samples: Samples, family: Family, kind: Kind) -> Basis {
   if (samples.get((none, kind))?.opened else 0) > 0 { :other } else { :nothing }
 }
 
-// The average of what lies directly inside, plus what that is expected to hold in turn. This ends
-// because a kind only holds later kinds.
+// The average of what lies directly inside, plus what that is expected to hold in turn. It only
+// looks inside later kinds, so that it ends even if a zip file has been seen in a zip file.
 fn expected_inside(samples: Samples, family: Family, kind: Kind) -> Load {
+  claim terminates
+  decreases Kind.all.size - Int(kind)
+
   source: Family? = match basis_for(samples, family, kind) {
     :similar => family
     :other => none
@@ -133,6 +136,7 @@ fn expected_inside(samples: Samples, family: Family, kind: Kind) -> Load {
   var load = Load {}
   load.add(sample.directly_inside, share)
   for inner, count in sample.kinds_inside {
+    if Int(inner) <= Int(kind) { continue }
     load.add(expected_inside(samples, family, inner), F64(count) * share)
   }
 

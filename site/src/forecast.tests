@@ -61,3 +61,12 @@ test "four hours in, the estimated total is within a fifth of the real one" {
   expect pile.known().size * 5 < real * 4
   expect (pile.known().size + of(pile).hidden() - real).abs() * 5 < real
 }
+
+test "a zip file inside a zip file doesn't send the estimate round in circles" {
+  var made = Trove()
+  inner = made.add(Document { name: "inner", kind: :archive })
+  made.file(made.add(Document { name: "outer", kind: :archive, contents: [inner] }), :legal)
+  var pile = Pile(made)
+  settle(edit pile, ["outer"])
+  expect of(pile).hidden() == 1
+}

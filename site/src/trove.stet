@@ -11,7 +11,8 @@ pub table Stage | title: Str   | waiting: Str   | step: Int {
   index         | "Index"      | "To index"     | 3
 }
 
-// A kind of file only ever holds kinds that are listed after it.
+// In the made-up troves, a kind of file only holds kinds that are listed after it. The estimate
+// would be too low for any other nesting.
 pub table Kind | noun: Str     | plural: Str    | minutes_to_open: Int {
   disk         | "disk image"  | "disk images"  | 12
   mailbox      | "mailbox"     | "mailboxes"    | 8
