@@ -1,4 +1,4 @@
-import test_tabs { css }
+import test_tabs { css, open_tab }
 import ./steps { open_practice, run_out, step, text }
 
 with test_tabs
@@ -35,4 +35,16 @@ test "the estimate shows its working" {
     "Shared drive: zip files, 1, 2.0, 0, 0, Similar folders",
   ]
   expect text(tab, ".about b") == "2"
+}
+
+// Each duplicate in the practice trove has two copies, so that can't tell a count from a constant.
+test "in a full-size trove, the tab and a document's own dialog agree on its copies" {
+  tab = open_tab("/")
+  tab.click("Pause")
+  tab.click("Duplicates")
+  copies = tab.texts(css("tbody td:nth-child(2)")).filter_map(cell => cell.to_int())
+  expect copies[0] > 2 and copies == copies.sorted().reversed() and copies.all(count => count > 1)
+  tab.click(css("tbody tr:first-child .link"))
+  expect text(tab, "dialog h3") == "Found in {copies[0]} places"
+  expect tab.count(css(".locations li")) == copies[0]
 }

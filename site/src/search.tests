@@ -44,3 +44,18 @@ test "choosing every folder is the same as choosing none, but twelve repeats of 
   expect answer(pile, Search { query: "x", folders: List.filled(12, Folder.finance) }).blind_spot()
     == "3 known documents remain unread in these folders, and 5 elsewhere."
 }
+
+test "searches are the same in any order, but not with other words or folders" {
+  identity = Search { query: "red reef", folders: [:legal, :fleet] }.identity()
+  expect Search { query: "REEF, red", folders: [:fleet, :legal] }.identity() == identity
+  expect Search { query: "redreef", folders: [:legal, :fleet] }.identity() != identity
+  expect Search { query: "red reef", folders: [:legal] }.identity() != identity
+  expect Search { query: "red reef" }.identity() != identity
+}
+
+test "a file's name is searched too, but a word can't span its name and its text" {
+  var pile = practice_pile()
+  settle_all(edit pile)
+  expect names(pile, answer(pile, Search { query: "budget fuel" }).hits) == ["budget.xlsx"]
+  expect answer(pile, Search { query: "xlsxfuel" }).hits.is_empty()
+}
