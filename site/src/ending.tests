@@ -34,7 +34,8 @@ test "the full-size trove can be played to its end" {
   wait(40s)
 
   // So that promise was 69 minutes late.
-  expect text(tab, ".clock, .ending h2") == "Mon 23:03 | Every folder is complete, after 15 h 3 min."
+  expect text(tab, ".clock, .ending h2")
+    == "Mon 23:03 | Every folder is complete, after 15 h 3 min."
   expect tab.count(css(".outlook.complete")) == 12
   expect text(tab, ".saved li:nth-child(4) .found strong") == "No hits"
   for _ in 0..2 {

@@ -265,7 +265,13 @@ pub fn Pile.work_on(edit self, ids: [Size]) {
     @minutes_given() > (old self).minutes_given()
   }
 
-  for id in ids {
+  for done, id in ids {
+    invariant @progress.size == old @progress.size
+    invariant every other, was in old @progress {
+      @progress[other]
+        == if ids[..done].has(other) { was.after_a_minute(@trove.documents[other]) } else { was }
+    }
+
     @progress[id] = @progress[id].after_a_minute(@trove.documents[id])
   }
 

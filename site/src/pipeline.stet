@@ -48,8 +48,8 @@ fn time_at(stage: Stage) -> Int? {
 
 fn finish_text() -> Text {
   if desk.is_finished { return "Nothing is waiting." }
-  minutes =
-    staffing.time_to_finish(desk.shift.workers, desk.outlook.minutes) else return "This won’t finish until someone is on “{@slowest.title}”."
+  minutes = staffing.time_to_finish(desk.shift.workers, desk.outlook.minutes)
+    else return "This won’t finish until someone is on “{@slowest.title}”."
   hedge = if desk.outlook.unguessable() > 0 { "At least" } else { "About" }
   "{hedge} {duration_text(minutes)} to go, which is {clock_text(desk.shift.minute + minutes)}."
 }
