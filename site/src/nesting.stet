@@ -25,7 +25,6 @@ pub fn unread_inside(pile: Pile) -> List<Int> {
 
   // A file comes after the one that holds it, so going backward finishes the inner counts first.
   for at, location in reverse pile.trove.locations {
-    invariant counts.size == pile.is_found.size
     invariant every outer, count in counts { count == unread_from(pile, outer, at, counts.size) }
 
     prove every outer in 0..counts.size {

@@ -226,6 +226,7 @@ pub proof fn work_is_limited(pile: Pile) {
 
   claim 0 <= pile.minutes_given() <= most_minutes(pile.trove)
 
+  // The limit holds for each document, and so for their sum.
   prove every id in 0..pile.progress.size {
     0 <= pile.minutes_given_to(id) <= minutes_needed(pile.trove.documents[id])
   } by {

@@ -29,6 +29,7 @@ pub fn of(pile: Pile, ids: [Size]) -> Tally {
   claim result.unread == result.failed + result.waiting.sum()
 
   searchable = ids.count(id => pile.status(id) == :searchable)
+  proof each_document_is_counted_once(pile, ids)
   Tally {
     searchable,
     failed: ids.count(id => pile.status(id) is :failed(_)),
@@ -36,6 +37,17 @@ pub fn of(pile: Pile, ids: [Size]) -> Tally {
     unopened: ids.count(id => not pile.status(id).is_opened()),
     unread: ids.size - searchable,
   }
+}
+
+proof fn each_document_is_counted_once(pile: Pile, ids: [Size]) {
+  claim if every id in ids { id < pile.progress.size } {
+    ids.size
+      == ids.count(id => pile.status(id) == :searchable)
+        + ids.count(id => pile.status(id) is :failed(_))
+        + Stage.all.sum(stage => ids.count(id => pile.status(id) == :waiting(stage)))
+  }
+
+  if ids.size > 0 { each_document_is_counted_once(pile, ids[..ids.size - 1]) }
 }
 
 pub fn Tally.known(self) -> Int { @searchable + @unread }
@@ -53,12 +65,6 @@ pub proof fn settled_totals_mean_every_folder_is_complete(pile: Pile) {
   prove every at, location in pile.trove.locations {
     if pile.is_found[at] {
       pile.is_known_in(location.document, Folder.all) and pile.known().has(location.document)
-    }
-  }
-
-  prove every at, location in pile.trove.locations {
-    if pile.is_found[at] and pile.is_complete(location.folder) {
-      pile.status(location.document).is_settled()
     }
   }
 

@@ -119,17 +119,11 @@ pub fn Trove.file(edit self, document: Size, folder: Folder) {
 
   var pending: List<Location> = [Location { document, folder, inside: none }]
   while pending.pop() is some(location) {
-    invariant (old @locations).is_prefix_of(@locations)
     invariant if @locations.size == old @locations.size {
       pending == [Location { document, folder, inside: none }]
     } else {
       @locations[old @locations.size] == Location { document, folder, inside: none }
         and every next in pending { next.inside is not none }
-    }
-
-    invariant every at in old @locations.size..@locations.size {
-      @locations[at].folder == folder
-        and (@locations[at].inside is none) == (at == old @locations.size)
     }
 
     invariant every next in pending {
@@ -165,14 +159,6 @@ pub fn Trove.file(edit self, document: Size, folder: Folder) {
             == copies_inside(others, outer, wanted)
               + if outer == at { contents[done..].count(inner => inner == wanted) } else { 0 }
         }
-      }
-
-      invariant every next in pending {
-        next.document < @documents.size
-          and next.folder == folder
-          and (next.inside is some(outer)
-            and outer < @locations.size
-            and @locations[outer].folder == folder)
       }
 
       pending.push(Location { document: id, folder, inside: at })
