@@ -59,3 +59,14 @@ test "a file's name is searched too, but a word can't span its name and its text
   expect names(pile, answer(pile, Search { query: "budget fuel" }).hits) == ["budget.xlsx"]
   expect answer(pile, Search { query: "xlsxfuel" }).hits.is_empty()
 }
+
+test "a sign in the query costs no hit, whichever keyboard it came from" {
+  var pile = practice_pile()
+  settle_all(edit pile)
+  sign = each("$", "£", "€", "™", "×", "→", "。", "「", "\u{feff}", "❤\u{fe0f}", "🙂")
+  for query in ["fee 480,000 {sign}", "{sign}fee 480,000", "fee{sign}480,000"] {
+    expect names(pile, answer(pile, Search { query }).hits) == ["ledger.xlsx"]
+  }
+
+  expect not Search { query: sign }.has_words()
+}
