@@ -1,6 +1,7 @@
-// What it means for a query to match some text. Case, accents and punctuation are ignored, and each
-// of the query's words has to begin some word of the text.
+// What it means for a query to match some text. Case, accents, punctuation and signs are ignored,
+// and each of the query's words has to begin some word of the text.
 import text_search
+import unicode
 
 // Returns the text's words, each with a space before it.
 pub fn normalize(text: Str) -> Text { terms(text).join("") }
@@ -39,10 +40,9 @@ fn runs(text: Str) -> List<Run> {
   found
 }
 
-// Beyond ASCII, everything counts as a letter apart from Latin-1's signs and the general
-// punctuation.
+// An invisible mark, such as the one that follows an emoji, would otherwise be a word by itself.
 fn is_in_word(c: Char) -> Bool {
-  c is 'a'..='z' | 'A'..='Z' | '0'..='9' or (c >= 'À' and c is not '\u{2000}'..='\u{206f}')
+  unicode.is_word_char(c) and not unicode.is_default_ignorable(c)
 }
 
 pub data Piece { text: Text, is_match: Bool }
