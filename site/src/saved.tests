@@ -1,4 +1,4 @@
-import test_tabs { css, open_tab }
+import test_tabs { BrowserTab, css, open_tab }
 import ./steps { open_practice, run_out, step, text }
 
 with test_tabs
@@ -69,4 +69,21 @@ test "two tabs keep each other's saved searches" {
   second.click("Save")
   first.click("Saved searches")
   expect text(first, ".saved h3").starts_with("“paint” | “fuel” | “Halcyon”")
+}
+
+fn save_each(tab: BrowserTab, queries: [Str]) {
+  for query in queries {
+    tab.type("Search the trove", query)
+    tab.click("Save")
+    tab.click("Saved searches")
+  }
+}
+
+fn own_searches(tab: BrowserTab) -> List<Text> { tab.texts(css(".saved li:has(.remove) h3")) }
+
+test "a double click on a bin removes just that search" {
+  tab = open_practice()
+  save_each(tab, ["fuel", "wages", "paint"])
+  tab.double_click("Remove paint")
+  expect own_searches(tab) == ["“wages”", "“fuel”"]
 }
