@@ -1,4 +1,4 @@
-import test_tabs { BrowserTab, css, open_tab }
+import test_tabs { BrowserTab, css, open_tab, wait }
 import ./steps { open_practice, run_out, step, text }
 
 with test_tabs
@@ -86,4 +86,40 @@ test "a double click on a bin removes just that search" {
   save_each(tab, ["fuel", "wages", "paint"])
   tab.double_click("Remove paint")
   expect own_searches(tab) == ["“wages”", "“fuel”"]
+}
+
+// Unlike `double_click`, this presses whatever has come to be under the pointer the second time.
+fn click_twice_in_one_place(tab: BrowserTab, target: Str) {
+  tab.point_at(target, 5.0, 5.0)
+  for _ in 0..2 {
+    tab.pointer_down()
+    tab.pointer_up()
+    wait(200ms)
+  }
+}
+
+test "however a bin is pressed twice, no other search goes, and one Undo brings all back" {
+  set_time_limit(120s)
+  queries = ["fuel", "wages", "paint"]
+  tab = open_practice()
+  save_each(tab, queries)
+  for query in queries {
+    for way in ["pointer", "enter", "space"] {
+      before = own_searches(tab)
+      if way == "pointer" {
+        click_twice_in_one_place(tab, "Remove {query}")
+      } else {
+        tab.press_in("Remove {query}", way)
+        wait(1s)
+        tab.press(way)
+      }
+
+      // Under the last of the editor's own cards is a reporter's, which a click opens.
+      tab.press_in("Search the trove", "escape")
+      expect own_searches(tab) == before.filter(title => title != "“{query}”")
+      tab.click("Undo")
+      wait(1s)
+      expect own_searches(tab).sorted() == before.sorted()
+    }
+  }
 }
