@@ -7,15 +7,23 @@ import ./searching
 import ./verdict { Verdict }
 
 pub view SavedSearches() {
+  // The next card slides in under the pointer, where a double click would remove that too.
+  action remove(own: Search) {
+    skip if running
+
+    searching.remove(own)
+    await sleep(500ms)
+  }
+
   <h2>"Saved searches"</h2>
   <ul class="saved" tabindex="-1">
-    for at, own in searching.own key at {
+    for own in searching.own key own {
       <SavedSearch saved={own}>
         "Your own search"
         <button
           class="ghost icon small remove"
           aria-label="Remove {own.query}"
-          on.click={searching.remove(own)}
+          on.click={remove(own)}
         >
           <Icon name={icons.trash}/>
         </button>
