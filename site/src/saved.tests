@@ -123,3 +123,18 @@ test "however a bin is pressed twice, no other search goes, and one Undo brings 
     }
   }
 }
+
+fn is_on_screen(tab: BrowserTab, target: Str, width: Int, height: Int) -> Bool {
+  box = tab.bounding_box(target)
+  0.0 <= box.x <= F64(width) - box.width and 0.0 <= box.y <= F64(height) - box.height
+}
+
+test "Undo can be reached on a phone, after removing a search for a file's hash" {
+  set_time_limit(120s)
+  tab = open_practice()
+  tab.resize(360, 740)
+  save_each(tab, ["9f86d081884c7d65".repeat(4)])
+  tab.click(css(".remove"))
+  wait(1s)
+  expect is_on_screen(tab, "Undo", 360, 740)
+}
