@@ -138,3 +138,23 @@ test "Undo can be reached on a phone, after removing a search for a file's hash"
   wait(1s)
   expect is_on_screen(tab, "Undo", 360, 740)
 }
+
+test "no query pushes Undo off the screen, however wide or long it is" {
+  set_time_limit(120s)
+  tab = open_practice()
+  for (width, height) in [(320, 480), (1280, 800)] {
+    tab.resize(width, height)
+    for query in ["x", "W".repeat(30), "W".repeat(200), "The inspector found rust. ".repeat(100)] {
+      tab.paste("Search the trove", query)
+      tab.click("Save")
+      tab.press_in("Search the trove", "escape")
+      tab.press_in(css(".remove"), "enter")
+      wait(1s)
+      expect is_on_screen(tab, "Undo", width, height)
+
+      // A toast stays for as long as the pointer is on it.
+      tab.hover(css("h1"))
+      wait(15s)
+    }
+  }
+}
