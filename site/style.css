@@ -32,6 +32,8 @@ h1, h2, h3 { font-family: var(--font-heading) }
 
 mark { border-radius: 2px; background: var(--highlighter); color: #24211d }
 
+.toast { overflow-wrap: anywhere }
+
 .console { max-width: 1600px; margin: 0 auto; padding: 0 28px 48px }
 
 @media (max-width: 640px) {

@@ -45,7 +45,15 @@ pub action remove(unwanted: Search) {
   overlap if running
 
   @stored.change(saved => saved.retain(other => other.identity() != unwanted.identity()))
-  if await toasts.show_with_button("Removed “{unwanted.query}”.", "Undo") { save(unwanted) }
+  if await toasts.show_with_button("Removed “{shortened(unwanted.query)}”.", "Undo") {
+    save(unwanted)
+  }
+}
+
+// A whole pasted paragraph would push a toast's button off the screen.
+fn shortened(query: Str) -> Text {
+  start = query.first_bytes(60)
+  if start == query { query } else { "{start}…" }
 }
 
 // How many hits each search had when it was last on the screen, by its identity. In one run, a
