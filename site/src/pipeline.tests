@@ -50,3 +50,19 @@ test "the finish is set by the slowest stage, counting the expected work" {
   expect text(tab, ".badge.warning") == "Slowest"
   expect text(tab, ".stage[data-tone=index] .badge") == "Slowest"
 }
+
+test "a retry of one file takes as long as it says, since workers can't share a file" {
+  tab = open_practice()
+  run_out(tab)
+  tab.click("Pause")
+  tab.click(css("[role=tab]:nth-child(2)"))
+  tab.click("Retry private.zip")
+
+  // Its second try at opening takes 6 minutes, and indexing takes 1.
+  expect text(tab, ".finish") == "About 7 min to go, which is Mon 08:21."
+  expect text(tab, ".stage[data-tone=open] .work") == "1 waiting, ~6 min left"
+  for _ in 0..2 { tab.click("Add a worker to Open") }
+  expect text(tab, ".stage[data-tone=open] .work") == "1 waiting, ~6 min left"
+  run_out(tab)
+  expect text(tab, ".clock, .finish") == "Mon 08:21 | Nothing is waiting."
+}
