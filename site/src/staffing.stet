@@ -1,6 +1,9 @@
 // How long the work will take with the workers where they are, and where they'd be of more use.
 // In each function, `minutes` is the work that remains at each stage, in order.
 import ./crew { Worker, headcount }
+import ./forecast
+import ./pile { Pile }
+import ./progress { minutes_needed }
 import ./trove { Stage }
 
 // The time that a stage's own workers need. It's none if there's work and nobody to do it.
@@ -24,6 +27,16 @@ pub fn slowest(workers: [Worker], minutes: [Int]) -> Stage {
 // The time that the page shows. It's only as good as `minutes`, so it can be early or late.
 pub fn time_to_finish(workers: [Worker], minutes: [Int]) -> Int? {
   time_at(slowest(workers, minutes), workers, minutes)
+}
+
+// However many workers there are, the page never promises a finish before some known file can be
+// done. A damaged file is left out, since it may fail sooner than that.
+pub proof fn no_finish_is_promised_too_soon(pile: Pile, workers: [Worker], id: Size) {
+  require pile.known().has(id) and pile.trove.documents[id].damage is none
+  claim if forecast.of(pile) returns outlook
+      and time_to_finish(workers, outlook.minutes) returns some(time) {
+    time >= minutes_needed(pile.trove.documents[id]) - pile.minutes_given_to(id)
+  }
 }
 
 // Moves one worker to a stage, from the one that would still finish soonest without them.
