@@ -8,14 +8,15 @@ fn team(tab: BrowserTab, tone: Str) -> Text { text(tab, ".stage[data-tone={tone}
 test "each stage shows its queue, its time and who is idle" {
   tab = open_practice()
 
-  // The stages have 22, 8, 2 and 8 minutes of work, and three workers each.
+  // The stages have 22, 8, 2 and 8 minutes of work, and three workers each. But the contract
+  // alone takes 4 to read and 2 to translate, and a mailbox takes 8 to open and then 1 to index.
   expect tab.texts(css(".work")) == [
     "4 waiting, ~8 min left",
-    "3 waiting, ~3 min left",
-    "0 waiting, ~1 min left",
+    "3 waiting, ~4 min left",
+    "0 waiting, ~2 min left",
     "1 waiting, ~3 min left",
   ]
-  expect text(tab, ".finish") == "At least 8 min to go, which is Mon 08:08."
+  expect text(tab, ".finish") == "At least 9 min to go, which is Mon 08:09."
   expect text(tab, ".current") == "voss.mbox | contrato.tif | Idle | budget.xlsx"
   expect text(tab, ".worker.idle") == "Gus | Hal | Ida | Kit | Lu"
 }

@@ -1,42 +1,58 @@
 // How long the work will take with the workers where they are, and where they'd be of more use.
 // In each function, `minutes` is the work that remains at each stage, in order.
 import ./crew { Worker, headcount }
-import ./forecast
 import ./pile { Pile }
 import ./progress { minutes_needed }
 import ./trove { Stage }
 
-// The time that a stage's own workers need. It's none if there's work and nobody to do it.
-pub fn time_at(stage: Stage, workers: [Worker], minutes: [Int]) -> Int? {
+// The time that a stage's own workers need. They share its work, but only one of them can work on
+// each document. It's none if there's work and nobody to do it.
+pub fn time_at(stage: Stage, pile: Pile, workers: [Worker], minutes: [Int]) -> Int? {
   claim (result is none) == (minutes[stage.step] != 0 and headcount(workers, stage) == 0)
   claim if result is some(time) and headcount(workers, stage) > 0 {
-    (time - 1) * headcount(workers, stage) < minutes[stage.step] <= time * headcount(workers, stage)
+    minutes[stage.step] <= time * headcount(workers, stage)
+      and (every id in pile.known() { time >= minutes_left(pile, id, stage) })
+      and ((time - 1) * headcount(workers, stage) < minutes[stage.step]
+        or any id in pile.known() { time == minutes_left(pile, id, stage) })
   }
 
   work = minutes[stage.step]
   hands = headcount(workers, stage)
-  if work == 0 { return 0 }
-  if hands == 0 { none } else { work.ceil_div(hands) }
-}
-
-// The stages run side by side, so this one's time stands for the whole job's.
-pub fn slowest(workers: [Worker], minutes: [Int]) -> Stage {
-  Stage.all.max_by(stage => time_at(stage, workers, minutes) else Int.max_value()) else :open
-}
-
-// The time that the page shows. It's only as good as `minutes`, so it can be early or late.
-pub fn time_to_finish(workers: [Worker], minutes: [Int]) -> Int? {
-  time_at(slowest(workers, minutes), workers, minutes)
-}
-
-// However many workers there are, the page never promises a finish before some known file can be
-// done. A damaged file is left out, since it may fail sooner than that.
-pub proof fn no_finish_is_promised_too_soon(pile: Pile, workers: [Worker], id: Size) {
-  require pile.known().has(id) and pile.trove.documents[id].damage is none
-  claim if forecast.of(pile) returns outlook
-      and time_to_finish(workers, outlook.minutes) returns some(time) {
-    time >= minutes_needed(pile.trove.documents[id]) - pile.minutes_given_to(id)
+  if hands == 0 {
+    return if work == 0 { 0 } else { none }
   }
+
+  var time = work.ceil_div(hands)
+  for id in pile.known() { time = max(time, minutes_left(pile, id, stage)) }
+  time
+}
+
+fn minutes_left(pile: Pile, id: Size, stage: Stage) -> Int {
+  pile.progress[id].minutes_left(pile.trove.documents[id], stage)
+}
+
+pub fn slowest(pile: Pile, workers: [Worker], minutes: [Int]) -> Stage {
+  Stage.all.max_by(stage => time_at(stage, pile, workers, minutes) else Int.max_value()) else :open
+}
+
+// The time that the page shows. The stages run side by side, so it's the slowest one's, unless one
+// document needs longer to go through them in turn. It's only as good as `minutes`, so it can be
+// early or late.
+pub fn time_to_finish(pile: Pile, workers: [Worker], minutes: [Int]) -> Int? {
+  // However many workers there are, no finish is promised before some known file can be done. A
+  // damaged file is left out, since it may fail sooner than that.
+  claim every id in pile.known() {
+    if result is some(time) and pile.trove.documents[id].damage is none {
+      time >= minutes_needed(pile.trove.documents[id]) - pile.minutes_given_to(id)
+    }
+  }
+
+  var time = try time_at(slowest(pile, workers, minutes), pile, workers, minutes)
+  for id in pile.known() {
+    time = max(time, Stage.all.sum(stage => minutes_left(pile, id, stage)))
+  }
+
+  time
 }
 
 // Moves one worker to a stage, from the one that would still finish soonest without them.

@@ -1,5 +1,6 @@
 import ./crew { starting_crew }
 import ./forecast
+import ./helpers { practice_pile }
 import ./invent
 import ./shift { Shift }
 import ./folders { Folder }
@@ -7,12 +8,13 @@ import ./folders { Folder }
 fn headcounts(workers: [Worker]) -> List<Int> { Stage.all.map(stage => headcount(workers, stage)) }
 
 test "the slowest stage has the most work for each worker, or has work and nobody" {
+  pile = practice_pile()
   var workers = starting_crew()
-  expect slowest(workers, [30, 100, 60, 5]) == :scan
-  expect time_at(:scan, workers, [30, 100, 60, 5]) == 34
+  expect slowest(pile, workers, [30, 100, 60, 5]) == :scan
+  expect time_at(:scan, pile, workers, [30, 100, 60, 5]) == 34
   workers.retain(worker => worker.stage != :index)
-  expect slowest(workers, [30, 100, 60, 5]) == :index
-  expect slowest(workers, [30, 100, 60, 0]) == :scan
+  expect slowest(pile, workers, [30, 100, 60, 5]) == :index
+  expect slowest(pile, workers, [30, 100, 60, 0]) == :scan
 }
 
 test "a reinforcement comes from the stage with least to do, but not from its last worker" {
@@ -39,7 +41,7 @@ test "balancing keeps every worker, staffs every stage, and is stable" (
 }
 
 fn promised_finish(shift: Shift) -> Int {
-  left = time_to_finish(shift.workers, forecast.of(shift.pile).minutes)
+  left = time_to_finish(shift.pile, shift.workers, forecast.of(shift.pile).minutes)
   shift.minute + (left else panic("every stage has a worker"))
 }
 
