@@ -38,3 +38,12 @@ test "a file that's been read says how much is still unread inside it" {
   // Both emails have just been opened, and the zip file in one was read in another folder.
   expect text(tab, ".file small") == "Searchable, 2 unread inside | To index | To index"
 }
+
+test "the keyboard can open a mailbox's own dialog, as a click on its tile does" {
+  tab = open_practice()
+  run_out(tab)
+  tab.click("Chairman’s mail")
+  tab.press_in(css("[role=tree]"), "tab")
+  tab.press("enter")
+  expect text(tab, "dialog.document h2") == "voss.mbox"
+}
