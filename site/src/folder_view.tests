@@ -1,4 +1,5 @@
 import test_tabs { css, wait }
+import ./helpers { names, practice_pile, settle_all }
 import ./steps { open_practice, run_out, step, text }
 
 with test_tabs
@@ -46,4 +47,36 @@ test "the keyboard can open a mailbox's own dialog, as a click on its tile does"
   tab.press_in(css("[role=tree]"), "tab")
   tab.press("enter")
   expect text(tab, "dialog.document h2") == "voss.mbox"
+}
+
+test "the keyboard alone opens every document that has a tile" {
+  set_time_limit(120s)
+  tab = open_practice()
+  run_out(tab)
+  var pile = practice_pile()
+  settle_all(edit pile)
+  tree = css("[role=tree]")
+  for folder in Folder.all {
+    wanted = names(pile, pile.known_in([folder]))
+    if wanted.is_empty() { continue }
+    tab.press_in(folder.title, "enter")
+    var opened = List<Text>()
+    for _ in wanted {
+      rows = tab.count(css(".file"))
+      tab.press_in(tree, "enter")
+
+      // On a file that holds others, Enter folds or unfolds the row, and Tab goes to its button.
+      if tab.count(css("dialog.document")) == 0 {
+        if tab.count(css(".file")) < rows { tab.press("enter") }
+        for key in ["tab", "enter"] { tab.press(key) }
+      }
+
+      opened.push(text(tab, "dialog.document h2"))
+      expect opened == wanted[..opened.size]
+      tab.press("escape")
+      tab.press_in(tree, "down")
+    }
+
+    tab.press("escape")
+  }
 }
