@@ -61,6 +61,19 @@ pub view FolderSheet(folder: Folder) {
       view row(it) {
         <tree_view.TreeRow tree={@tree} row={it}>
           <File row={it} unread_inside={@unread_inside[location_of(it.id)]}/>
+
+          // A click or Enter only folds a file that holds others, so this opens its dialog.
+          view buttons() {
+            if it.is_open is not none {
+              <button
+                class="ghost icon small"
+                aria-label="Details of {it.label}"
+                on.click={browsing.open_document(document_of(it.id))}
+              >
+                <Icon name={icons.info}/>
+              </button>
+            }
+          }
         </tree_view.TreeRow>
       }
     </tree_view.Rows>
