@@ -105,3 +105,11 @@ test "a search of all but one folder says what's unread in that one, and still d
     == "11 folders | 4 folders | 3 folders | 3 folders | 3 folders | all folders"
   expect text(tab, ".saved li:first-child .blind-spot").starts_with(sentence)
 }
+
+test "a hit quotes the sentence that has the query's words" {
+  tab = open_tab("/")
+  tab.click("Pause")
+  tab.type("Search the trove", "the reef")
+  expect text(tab, ".hits .link") == "crew-209.pdf"
+  expect text(tab, ".hits p").ends_with(" dumped its sludge at night, near the reef.")
+}
