@@ -33,3 +33,33 @@ test "a file that's held twice by one container, and again beside it, has three 
   expect paths_of(made, "memo.pdf")
     == ["Legal drive > b.eml > a.zip", "Legal drive > b.eml > a.zip", "Legal drive > b.eml"]
 }
+
+type Word = the | reef | sludge | night | recif
+type Sentence = List<Word> where 1 <= it.size <= 3
+type Sentences = List<Sentence> where it.size <= 3
+
+fn prose(sentences: [Sentence]) -> Text {
+  sentences.map(sentence => "{sentence.map(word => Text(word.name)).join(" ")}.").join(" ")
+}
+
+test "an excerpt shows each of the query's words that the text has, and only quotes the text" (
+  english: Sentences,
+  original: Sentences,
+  query: Sentence,
+) {
+  document = Document {
+    name: "",
+    kind: :letter,
+    english: prose(english),
+    original: prose(original),
+  }
+
+  excerpt = document.excerpt(prose([query]))
+  for word in query {
+    expect excerpt.contains(word.name) == (english + original).any(sentence => sentence.has(word))
+  }
+
+  for part in excerpt.split_text(" … ") {
+    expect document.english.contains(part) or document.original.contains(part)
+  }
+}
