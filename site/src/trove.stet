@@ -57,9 +57,10 @@ pub fn Document.minutes_at(self, stage: Stage) -> Int {
 // The name and the text in both languages, in the form that searches compare.
 pub fn Document.words(self) -> Text { words.normalize("{@name} {@english} {@original}") }
 
-// The sentence that best shows why a query finds the document, in English if that has one.
+// The sentences that show why a query finds the document, in English where that does as well.
 pub fn Document.excerpt(self, query: Str) -> Text {
-  words.sentence_with(@english, query) else words.sentence_with(@original, query) else copy @english
+  sentences = words.sentences_with("{@english}\n{@original}", query)
+  if sentences.is_empty() { @english } else { sentences.join(" … ") }
 }
 
 // One copy of a document. `inside` is the location of the file that holds it, if any does.

@@ -15,15 +15,24 @@ pub fn matches(normalized: Str, wanted: [Text]) -> Bool {
   not wanted.is_empty() and wanted.all(term => normalized.contains(term))
 }
 
-// The first sentence that has any of the query's words.
-pub fn sentence_with(text: Str, query: Str) -> Text? {
-  wanted = terms(query)
-  for sentence in text.replace(". ", ".\n").lines() {
-    normalized = normalize(sentence)
-    if wanted.any(term => normalized.contains(term)) { return Text(sentence) }
+// Picks sentences until they show each of the query's words that the text has. The one that shows
+// the most comes first, and a tie goes to the earlier one.
+pub fn sentences_with(text: Str, query: Str) -> List<Text> {
+  sentences = text.replace(". ", ".\n").lines().map(sentence => Text(sentence))
+  var unshown = terms(query), chosen = List<Text>()
+  while sentences.min_by(sentence => missing_from(sentence, unshown).size) is some(best) {
+    rest = missing_from(best, unshown)
+    if rest.size == unshown.size { break }
+    chosen.push(best)
+    unshown = rest
   }
 
-  none
+  chosen
+}
+
+fn missing_from(sentence: Str, wanted: [Text]) -> List<Text> {
+  normalized = normalize(sentence)
+  wanted.filter(term => not normalized.contains(term))
 }
 
 // A word, or what lies between two words.
