@@ -48,3 +48,18 @@ test "in a full-size trove, the tab and a document's own dialog agree on its cop
   expect text(tab, "dialog h3") == "Found in {copies[0]} places"
   expect tab.count(css(".locations li")) == copies[0]
 }
+
+test "duplicates sort by how urgent they are, and not by how that's spelled" {
+  tab = open_tab("/")
+  tab.click("Pause")
+  for folder in ["Hamburg server", "Chairman’s mail", "Chairman’s mail"] {
+    tab.click("Promote {folder}")
+  }
+
+  tab.click("Duplicates")
+  for order in [["Normal", "High", "Urgent"], ["Urgent", "High", "Normal"]] {
+    tab.click(css("th button", text: "Priority"))
+    ranks = tab.texts(css("tbody td:nth-child(4)")).filter_map(label => order.find(label))
+    expect ranks == ranks.sorted() and ranks.has(0) and ranks.has(1)
+  }
+}
