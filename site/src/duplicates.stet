@@ -3,11 +3,12 @@ import fields
 import extra/data_table
 import ./desk
 import ./document_view { DocumentLink }
+import ./folders { Priority }
 import ./shift { duration_text }
 import ./trove { Stage }
 import ./wording
 
-data Row { id: Size, name: Text, copies: Int, folders: Text, priority: Text, status: Text }
+data Row { id: Size, name: Text, copies: Int, folders: Text, priority: Priority, status: Text }
 Row is fields.Fields
 
 fn all_rows() -> List<Row> {
@@ -17,7 +18,7 @@ fn all_rows() -> List<Row> {
     name: desk.pile.trove.documents[id].name,
     copies: copies[id],
     folders: wording.folder_titles(desk.pile, id),
-    priority: priorities[id].label,
+    priority: priorities[id],
     status: wording.status_text(desk.pile.status(id)),
   })
 }
@@ -47,7 +48,11 @@ pub view Duplicates() {
   </p>
   <data_table.Table table={@table} label="Duplicates" empty="No duplicate has turned up yet.">
     view cell(row, field) {
-      if field == "name" { <DocumentLink id={row.id}/> } else { "{@table.cell_text(row, field)}" }
+      match field {
+        "name" => <DocumentLink id={row.id}/>
+        "priority" => "{row.priority.label}"
+        else => "{@table.cell_text(row, field)}"
+      }
     }
   </data_table.Table>
   <data_table.Footer table={@table}/>

@@ -59,7 +59,13 @@ test "duplicates sort by how urgent they are, and not by how that's spelled" {
   tab.click("Duplicates")
   for order in [["Normal", "High", "Urgent"], ["Urgent", "High", "Normal"]] {
     tab.click(css("th button", text: "Priority"))
-    ranks = tab.texts(css("tbody td:nth-child(4)")).filter_map(label => order.find(label))
-    expect ranks == ranks.sorted() and ranks.has(0) and ranks.has(1)
+    var labels = tab.texts(css("tbody td:nth-child(4)"))
+    while not tab.is_disabled("Next page") {
+      tab.click("Next page")
+      labels.append(tab.texts(css("tbody td:nth-child(4)")))
+    }
+
+    ranks = labels.filter_map(label => order.find(label))
+    expect ranks == ranks.sorted() and Set.of(ranks).size == 3
   }
 }
