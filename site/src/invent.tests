@@ -43,3 +43,16 @@ test "with retries and changing priorities, no document is ever worked on twice"
     }
   }
 }
+
+fn full_paths(made: Trove) -> List<Text> {
+  var paths = List<Text>()
+  for at, location in made.locations {
+    paths.push((made.path_to(at) + [made.documents[location.document].name]).join("/"))
+  }
+
+  paths
+}
+
+test "two mailboxes that draw the same name can be told apart" {
+  expect full_paths(trove(4)).count(path => path == "Panama mail/sow-2021.mbox") == 1
+}
