@@ -56,3 +56,9 @@ fn full_paths(made: Trove) -> List<Text> {
 test "two mailboxes that draw the same name can be told apart" {
   expect full_paths(trove(4)).count(path => path == "Panama mail/sow-2021.mbox") == 1
 }
+
+test "in any trove, a path leads to just one file" {
+  set_time_limit(120s)
+  paths = full_paths(trove(each(1..=20)))
+  expect Set.of(paths).size == paths.size
+}
