@@ -12,6 +12,8 @@ type Inventor {
   folder: Folder = :chairman,
   // The files that later ones may be duplicates of.
   passed_around: List<Size> = [],
+  // How many times each name has been drawn.
+  name_counts: Map<Text, Int> = Map(),
 }
 
 pub fn trove(seed: Int) -> Trove {
@@ -90,7 +92,7 @@ fn Inventor.new_document(edit self, kind: Kind) -> Size {
   language = if has_words and @rng.chance(0.85) { @folder.language } else { Language.english }
   (english, original) = if has_words { @prose(language) } else { ("", "") }
   document = Document {
-    name: @file_name(kind, language),
+    name: @numbered(@file_name(kind, language)),
     kind,
     language,
     pages: if kind is :scan | :letter { @rng.between(1, 3) } else { 1 },
@@ -127,6 +129,13 @@ fn Inventor.file_name(edit self, kind: Kind, language: Language) -> Text {
     :letter => "{topic}-{number}.pdf"
     :sheet => "{topic}-{number}.xlsx"
   }
+}
+
+// No two documents have the same name, since a copy of either could come to lie beside the other.
+fn Inventor.numbered(edit self, name: Str) -> Text {
+  edit count = @name_counts.get_or_insert(name, 0)
+  count += 1
+  if count == 1 { name } else { name.replace(".", " ({count}).") }
 }
 
 // Returns the same few sentences in English and in the document's own language.
