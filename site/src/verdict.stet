@@ -26,7 +26,7 @@ pub view Verdict(asked: Search, answer: Answer, children: view()) {
 // What can be said of the documents that aren't even known yet.
 fn beyond(hidden: Int?, unopened: Int) -> Text {
   if hidden is some(count) and count > 0 {
-    return " About {count.with_commas()} more are expected here."
+    return " About {count.with_noun("more is", "more are")} expected here."
   }
 
   if unopened == 0 { return "" }
