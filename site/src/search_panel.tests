@@ -113,3 +113,33 @@ test "a hit quotes the sentence that has the query's words" {
   expect text(tab, ".hits .link") == "crew-209.pdf"
   expect text(tab, ".hits p").ends_with(" dumped its sludge at night, near the reef.")
 }
+
+test "a sum that a document doesn't group is found however the query groups it" {
+  tab = open_tab("/")
+  tab.click("Pause")
+  expect text(tab, ".clock") == "Mon 10:10"
+  for query in ["66700", "66,700", "66.700", "66 700"] {
+    tab.type("Search the trove", query)
+    expect text(tab, ".results .found") == "1 hit in 389 searchable documents"
+    expect text(tab, ".results .blind-spot").starts_with("545 known documents remain unread.")
+    expect text(tab, ".hits mark") == "66700"
+  }
+}
+
+test "a grouped sum is found by its start, and is quoted as written and marked whole" {
+  tab = open_practice()
+  run_out(tab)
+  for query in ["480000", "480,000", "480.000", "480 000", "fee 480000 €", "480", "48,000"] {
+    tab.type("Search the trove", query)
+    expect text(tab, ".hits .link") == "ledger.xlsx"
+    expect text(tab, ".hits p") == "Consulting fee, Halcyon Holdings, 480,000."
+    expect text(tab, ".hits mark")
+      == if query.starts_with("fee") { "fee | 480,000" } else { "480,000" }
+  }
+
+  for query in ["000", "480,001"] {
+    tab.type("Search the trove", query)
+    expect text(tab, ".results .found strong") == "No hits"
+    expect text(tab, ".results .blind-spot").starts_with("3 known documents remain unread.")
+  }
+}
