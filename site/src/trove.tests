@@ -63,3 +63,8 @@ test "an excerpt shows each of the query's words that the text has, and only quo
     expect document.english.contains(part) or document.original.contains(part)
   }
 }
+
+test "a number doesn't run on from a name into the text, or from the text into the original" {
+  document = Document { name: "box 12", kind: :letter, english: "345 of 6", original: "789 de 6" }
+  expect document.words() == " box 12 345 of 6 789 de 6"
+}
