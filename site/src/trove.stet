@@ -54,8 +54,9 @@ pub fn Document.minutes_at(self, stage: Stage) -> Int {
   }
 }
 
-// The name and the text in both languages, in the form that searches compare.
-pub fn Document.words(self) -> Text { words.normalize("{@name} {@english} {@original}") }
+// The name and the text in both languages, in the form that searches compare. Each has its own
+// line, since a space could join the end of one and the start of the next into a number.
+pub fn Document.words(self) -> Text { words.normalize("{@name}\n{@english}\n{@original}") }
 
 // The sentences that show why a query finds the document, in English where that does as well.
 pub fn Document.excerpt(self, query: Str) -> Text {

@@ -1,5 +1,6 @@
 // What it means for a query to match some text. Case, accents, punctuation and signs are ignored,
-// and each of the query's words has to begin some word of the text.
+// and each of the query's words has to begin some word of the text. A number that's written in
+// groups, such as 480,000, is one word, made of its digits alone.
 import text_search
 import unicode
 
@@ -8,7 +9,18 @@ pub fn normalize(text: Str) -> Text { terms(text).join("") }
 
 // Each term keeps its leading space, so that "port" doesn't match "report".
 pub fn terms(query: Str) -> List<Text> {
-  runs(text_search.fold(query)).filter(run => run.is_word).map(run => " {run.text}")
+  runs(fold(query)).filter(run => run.is_word).map(run => term_for(run.text))
+}
+
+// Folding would turn a full-width space, comma or full stop into a mark that groups a number.
+fn fold(text: Str) -> Text {
+  text_search.fold(text.replace("\u{3000}", "-").replace("，", "-").replace("．", "-"))
+}
+
+// The word has been folded, so its digits and its spaces are the ordinary ones.
+fn term_for(word: Str) -> Text {
+  if not word[0].is_digit() { return " {word}" }
+  " {word.replace(",", "").replace(".", "").replace(" ", "")}"
 }
 
 pub fn matches(normalized: Str, wanted: [Text]) -> Bool {
@@ -39,6 +51,23 @@ fn missing_from(sentence: Str, wanted: [Text]) -> List<Text> {
 type Run { text: Text, is_word: Bool }
 
 fn runs(text: Str) -> List<Run> {
+  var found = plain_runs(text), at = 0
+  while at < found.size {
+    groups = further_groups(found[at..])
+    if groups > 0 {
+      end = at + 1 + 2 * groups
+      found[at].text = found[at..end].map(part => copy part.text).join("")
+      found.remove_range(at + 1, end)
+    }
+
+    at += 1
+  }
+
+  found
+}
+
+// Cuts the text at every mark, even one that's inside a number.
+fn plain_runs(text: Str) -> List<Run> {
   var found = List<Run>()
   for c in text.chars {
     is_word = is_in_word(c)
@@ -52,6 +81,43 @@ fn runs(text: Str) -> List<Run> {
 // An invisible mark, such as the one that follows an emoji, would otherwise be a word by itself.
 fn is_in_word(c: Char) -> Bool {
   unicode.is_word_char(c) and not unicode.is_default_ignorable(c)
+}
+
+// How many more groups follow the first of these runs, if it begins a number.
+fn further_groups(parts: [Run]) -> Int {
+  if digit_count(parts[0].text) is not some(1..=3) { return 0 }
+  var count = 0
+  while parts[1 + 2 * count..] is [between, group, ..] {
+    mark = between.mark() else break
+    if parts[1].mark() != mark or digit_count(group.text) != 3 { break }
+    count += 1
+  }
+
+  count
+}
+
+// It's none if the text has anything but digits.
+fn digit_count(text: Str) -> Int? {
+  for c in text.chars {
+    if not unicode.is_digit(c) { return none }
+  }
+
+  text.char_count()
+}
+
+// What may stand between the groups of a number.
+type Mark = comma | full_stop | space
+
+table mark_of(c: Char) -> Mark? {
+  ','                           => :comma
+  '.'                           => :full_stop
+  ' ' or '\u{a0}' or '\u{202f}' => :space
+  else                          => none
+}
+
+fn Run.mark(self) -> Mark? {
+  [c] = @text.char_list() else return none
+  mark_of(c)
 }
 
 pub data Piece { text: Text, is_match: Bool }
