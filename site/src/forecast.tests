@@ -1,6 +1,7 @@
 import ./crew
 import ./helpers { practice_pile, settle, settle_all }
 import ./invent
+import ./practice
 import ./trove { Trove }
 
 test "with nothing opened, the estimate admits that it has nothing to go by" {
@@ -69,4 +70,18 @@ test "a zip file inside a zip file doesn't send the estimate round in circles" {
   var pile = Pile(made)
   settle(edit pile, ["outer"])
   expect of(pile).hidden() == 1
+}
+
+fn worked_on(take made: Trove, minutes: Int) -> Pile {
+  var pile = Pile(made)
+  for _ in 0..minutes { crew.work_a_minute(edit pile, crew.starting_crew()) }
+  pile
+}
+
+fn translating(pile: Pile) -> Int { of(pile).minutes[Stage.translate.step] }
+
+test "expected pages need translating as often as the known ones in their group of folders" {
+  // rios.mbox should hold 4 pages, as voss.mbox did. Of Lisbon's 4 pages, 2 are in Portuguese.
+  expect translating(worked_on(practice.trove(), 9)) == 2
+  expect translating(worked_on(invent.trove(1), 130)) == 2196
 }

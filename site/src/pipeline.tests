@@ -1,4 +1,4 @@
-import test_tabs { BrowserTab, css, wait }
+import test_tabs { BrowserTab, css, open_tab, wait }
 import ./steps { open_practice, run_out, step, text }
 
 with test_tabs
@@ -66,4 +66,19 @@ test "a retry of one file takes as long as it says, since workers can't share a 
   expect text(tab, ".stage[data-tone=open] .work") == "1 waiting, ~6 min left"
   run_out(tab)
   expect text(tab, ".clock, .finish") == "Mon 08:21 | Nothing is waiting."
+}
+
+test "a mailbox from Panama is expected to need translating, though the chairman's didn't" {
+  tab = open_practice()
+  step(tab, 9)
+  expect text(tab, ".stage[data-tone=translate] .work") == "0 waiting, ~1 min left"
+  expect text(tab, ".caveat").starts_with("Unopened files probably hold 5 more,")
+}
+
+test "the first trove opens with twelve hours of translating to do" {
+  tab = open_tab("/")
+  tab.click("Pause")
+  expect text(tab, ".stage[data-tone=translate] .work") == "43 waiting, ~12 h 12 min left"
+  expect text(tab, ".finish") == "About 18 h 42 min to go, which is Tue 04:52."
+  expect text(tab, ".caveat").starts_with("Unopened files probably hold 1,687 more,")
 }

@@ -66,3 +66,14 @@ test "the finishing time is near the real one, and within ten minutes once all i
   expect (at_first - real).abs() * 100 <= (real - 130) * if is_balanced { 20 } else { 15 }
   expect (once_opened - real).abs() <= 10
 }
+
+test "balancing trove 38 allows for the translating that's still in its unopened files" {
+  set_time_limit(120s)
+  var shift = Shift(invent.trove(38))
+  shift.advance(130)
+  shift.workers = balanced(shift.workers, forecast.of(shift.pile).minutes)
+  expect headcounts(shift.workers) == [2, 4, 3, 3]
+  expect promised_finish(shift) - 130 == 11 * 60 + 46
+  shift.advance(10_000)
+  expect shift.minute - 130 == 12 * 60 + 41
+}
