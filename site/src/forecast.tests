@@ -1,8 +1,9 @@
 import ./crew
+import ./folders { Language }
 import ./helpers { practice_pile, settle, settle_all }
 import ./invent
 import ./practice
-import ./trove { Trove }
+import ./trove { Damage, Pages, Trove }
 
 test "with nothing opened, the estimate admits that it has nothing to go by" {
   pile = practice_pile()
@@ -84,4 +85,147 @@ test "expected pages need translating as often as the known ones in their group 
   // rios.mbox should hold 4 pages, as voss.mbox did. Of Lisbon's 4 pages, 2 are in Portuguese.
   expect translating(worked_on(practice.trove(), 9)) == 2
   expect translating(worked_on(invent.trove(1), 130)) == 2196
+}
+
+// Two families, each with a folder in English and one that isn't.
+const shelves = [Folder.chairman, :panama_mail, :legal, :fleet]
+
+type Shelf = Int where 0 <= it <= 3
+
+// A container holds some of the files before it, which are picked by counting back.
+data File {
+  kind: Kind,
+  language: Language,
+  pages: Pages,
+  fails_at: Stage?,
+  holds: [u8?; 3],
+  shelves: [Shelf?; 2],
+  is_worked_on: Bool,
+}
+
+fn File.document(self, id: Size) -> Document {
+  picks = @holds.filter_map(back => if id > 0 and @kind.is_container() { back } else { none })
+  Document {
+    name: "file{id}",
+    kind: @kind,
+    language: @language,
+    pages: @pages,
+    damage: @fails_at.map(stage => Damage { stage, failures: 1 }),
+    contents: picks.map(back => Size(id - 1 - Int(back) % id)),
+  }
+}
+
+fn pile_of(files: [File]) -> Pile {
+  var made = Trove()
+  for id, file in files {
+    _ = made.add(file.document(id))
+    for shelf in file.shelves.filter_map(shelf => shelf) { made.file(id, shelves[shelf]) }
+  }
+
+  var pile = Pile(made)
+  for id, file in reverse files {
+    if file.is_worked_on and pile.known().has(id) { settle(edit pile, ["file{id}"]) }
+  }
+
+  pile
+}
+
+// A slow model of the rule for translating. It starts from each known document's first found copy.
+data Known { document: Document, status: Status, folder: Folder, holder: Kind? }
+
+fn all_known(pile: Pile) -> List<Known> {
+  (documents, locations) = (pile.trove.documents, pile.trove.locations)
+  pile.known().map(id => {
+    first = locations[pile.locations_of(id)[0]]
+    Known {
+      document: documents[id],
+      status: pile.status(id),
+      folder: first.folder,
+      holder: first.inside.map(outer => documents[locations[outer].document].kind),
+    }
+  })
+}
+
+fn Known.pages(self) -> Int {
+  if @document.kind is :email | :scan | :letter | :sheet { @document.pages } else { 0 }
+}
+
+fn model_pages(known: [Known], family: Family, kind: Kind) -> F64 {
+  for compared in [known.filter(it => it.folder.family == family), known.list()] {
+    opened = compared.count(it => it.document.kind == kind and it.status.is_opened())
+    if opened == 0 { continue }
+    var pages = 0.0
+    for inner in compared.filter(it => it.holder == kind) {
+      pages += F64(inner.pages())
+      if Int(inner.document.kind) > Int(kind) {
+        pages += model_pages(known, family, inner.document.kind)
+      }
+    }
+
+    return pages / F64(opened)
+  }
+
+  0.0
+}
+
+fn model_share(known: [Known], folder: Folder) -> F64 {
+  group = known.filter(it => (it.folder.language == :english) == (folder.language == :english))
+  pages = group.sum(it => it.pages())
+  if pages == 0 {
+    return if folder.language == :english { 0.0 } else { 1.0 }
+  }
+
+  F64(group.filter(it => it.document.language != :english).sum(it => it.pages())) / F64(pages)
+}
+
+test "in any pile, the translating that remains is what a slow model expects" (files: [File; 10]) {
+  pile = pile_of(files)
+  known = all_known(pile)
+  var minutes = F64(
+    pile.known().sum(id => pile.progress[id].minutes_left(pile.trove.documents[id], :translate))
+  )
+  for file in known.filter(it => it.status == :waiting(:open)) {
+    pages = model_pages(known, file.folder.family, file.document.kind)
+    minutes += pages * model_share(known, file.folder)
+  }
+
+  // Rounding once moves the total by half a minute at most.
+  expect (F64(translating(pile)) - minutes).abs() < 0.500001
+}
+
+test "the estimate is the same whatever the documents that haven't been found are" (
+  files: [File; 10],
+  others: [File; 10],
+) {
+  pile = pile_of(files)
+  var changed = copy files
+  for id, other in others {
+    if not pile.known().has(id) {
+      changed[id] = File { ..other, shelves: [none, none] }
+    } else if not pile.status(id).is_opened() {
+      changed[id].holds = other.holds
+    }
+  }
+
+  twin = pile_of(changed)
+  expect of(twin) == of(pile)
+  for folder in shelves {
+    expect of(twin).hidden_in(twin, [folder]) == of(pile).hidden_in(pile, [folder])
+  }
+}
+
+// An opened zip file that held 7 pages, and an unopened one in another folder.
+fn two_zip_files(opened_in: Folder, unopened_in: Folder) -> Pile {
+  var made = Trove()
+  letter = made.add(Document { name: "a", kind: :letter, language: opened_in.language, pages: 7 })
+  made.file(made.add(Document { name: "first", kind: :archive, contents: [letter] }), opened_in)
+  made.file(made.add(Document { name: "second", kind: :archive }), unopened_in)
+  var pile = Pile(made)
+  settle(edit pile, ["first", "a"])
+  pile
+}
+
+test "until a group of folders has a known page, it goes by their language" {
+  expect translating(two_zip_files(:legal, :fleet)) == 7
+  expect translating(two_zip_files(:fleet, :legal)) == 0
 }
