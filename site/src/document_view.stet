@@ -43,7 +43,7 @@ pub view DocumentDialog(id: Size) {
 }
 
 fn description(document: Document) -> Text {
-  if document.kind.is_container() and document.kind != :email { return document.kind.noun }
+  if not document.kind.has_pages() { return document.kind.noun }
   "{document.language.label} {document.kind.noun}, {Int(document.pages).with_noun("page", "pages")}"
 }
 

@@ -3,13 +3,14 @@
 import ./folders { Family, Folder }
 import ./pile { Pile }
 import ./progress { Status }
-import ./trove { Document, Kind, Stage }
+import ./trove { Document, Kind, Location, Stage }
 
-// A number of documents, and the minutes that they need at each stage.
-data Load { documents: F64 = 0.0, minutes: [F64; 4] = [0.0; 4] }
+// A number of documents, their pages, and the minutes that they need at each stage.
+data Load { documents: F64 = 0.0, pages: F64 = 0.0, minutes: [F64; 4] = [0.0; 4] }
 
 fn Load.add(edit self, other: Load, times: F64) {
   @documents += other.documents * times
+  @pages += other.pages * times
   for step in 0..4 { @minutes[step] += other.minutes[step] * times }
 }
 
@@ -50,7 +51,8 @@ pub type Forecast {
 }
 
 pub fn of(pile: Pile) -> Forecast {
-  samples = take_samples(pile)
+  copies = first_copies(pile)
+  samples = take_samples(pile, copies)
   var guesses = List<Guess>(), hidden = Load {}
   for family in Family.all {
     for kind in Kind.all {
@@ -69,6 +71,9 @@ pub fn of(pile: Pile) -> Forecast {
     }
   }
 
+  // Similar folders may be in other languages, so their minutes of translating are no guide.
+  hidden.minutes[Stage.translate.step] = expected_translating(pile, copies, samples)
+
   known = pile.known()
   minutes = Stage.all.map(stage => {
     known.sum(id => pile.progress[id].minutes_left(pile.trove.documents[id], stage))
@@ -79,11 +84,20 @@ pub fn of(pile: Pile) -> Forecast {
 }
 
 // Each document counts once, in the first place where it's been found.
-fn take_samples(pile: Pile) -> Samples {
-  var samples: Samples = Map(), is_counted = List.filled(pile.progress.size, false)
+fn first_copies(pile: Pile) -> List<Location> {
+  var copies = List<Location>(), is_counted = List.filled(pile.progress.size, false)
   for at, location in pile.trove.locations {
     if not pile.is_found[at] or is_counted[location.document] { continue }
     is_counted[location.document] = true
+    copies.push(location)
+  }
+
+  copies
+}
+
+fn take_samples(pile: Pile, copies: [Location]) -> Samples {
+  var samples: Samples = Map()
+  for location in copies {
     document = pile.trove.documents[location.document]
     for family in [some(location.folder.family), none] {
       if document.kind.is_container() {
@@ -109,6 +123,7 @@ fn Sample.count(edit self, status: Status) {
 fn Sample.add_inside(edit self, document: Document) {
   @kinds_inside.get_or_insert(document.kind, 0) += 1
   @directly_inside.documents += 1.0
+  @directly_inside.pages += F64(document.page_count())
   for stage in Stage.all {
     @directly_inside.minutes[stage.step] += F64(document.minutes_at(stage))
   }
@@ -141,6 +156,41 @@ fn expected_inside(samples: Samples, family: Family, kind: Kind) -> Load {
   }
 
   load
+}
+
+// What's known of the folders that are in English, or of all the others together.
+data Group { pages: Int = 0, foreign_pages: Int = 0, unopened: Map<(Family, Kind), Int> = Map() }
+
+// An unopened file's pages are expected to need translating as often as the known pages in its
+// folder's group do. Each of those takes a minute.
+fn expected_translating(pile: Pile, copies: [Location], samples: Samples) -> F64 {
+  var english = Group {}, others = Group {}
+  for location in copies {
+    document = pile.trove.documents[location.document]
+    edit group = if location.folder.language == :english { english } else { others }
+    group.pages += document.page_count()
+    if document.language != :english { group.foreign_pages += document.page_count() }
+    if pile.status(location.document) == :waiting(:open) {
+      group.unopened.get_or_insert((location.folder.family, document.kind), 0) += 1
+    }
+  }
+
+  english.hidden_pages(samples) * (english.foreign_share() else 0.0)
+    + others.hidden_pages(samples) * (others.foreign_share() else 1.0)
+}
+
+fn Group.hidden_pages(self, samples: Samples) -> F64 {
+  var pages = 0.0
+  for (family, kind), count in @unopened {
+    pages += expected_inside(samples, family, kind).pages * F64(count)
+  }
+
+  pages
+}
+
+// It's none while the group has no known page.
+fn Group.foreign_share(self) -> F64? {
+  if @pages == 0 { none } else { F64(@foreign_pages) / F64(@pages) }
 }
 
 fn nearest(amount: F64) -> Int { amount.round().to_int() else panic("an estimate is finite") }

@@ -25,7 +25,8 @@ test "an unopened mailbox is expected to hold what a similar one did, at every d
   expect of(pile).guesses.map(guess => guess.basis) == [:similar, :similar, :similar, :other]
 
   // Each stage has the known work first, and then what's expected in the mailbox and the zip file.
-  expect of(pile).minutes == [11 + 5, 10 + 2 + 2, 2, 8 + 5 + 2]
+  // Half of the mailbox's 4 pages should need translating, as half of Lisbon's do.
+  expect of(pile).minutes == [11 + 5, 10 + 2 + 2, 2 + 2, 8 + 5 + 2]
 }
 
 test "nothing is expected once all that can be opened has been" {

@@ -88,7 +88,7 @@ fn Inventor.new_or_duplicate(edit self, kind: Kind) -> Size {
 }
 
 fn Inventor.new_document(edit self, kind: Kind) -> Size {
-  has_words = kind is :email | :scan | :letter | :sheet
+  has_words = kind.has_pages()
   language = if has_words and @rng.chance(0.85) { @folder.language } else { Language.english }
   (english, original) = if has_words { @prose(language) } else { ("", "") }
   document = Document {

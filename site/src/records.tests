@@ -35,6 +35,9 @@ test "the estimate shows its working" {
     "Shared drive: zip files, 1, 2.0, 0, 0, Similar folders",
   ]
   expect text(tab, ".about b") == "2"
+  expect text(tab, ".about").ends_with(
+    "open. A file’s pages are expected to need translating as often as the known pages do in its group of folders: those in English, or all the others."
+  )
 }
 
 // Each duplicate in the practice trove has two copies, so that can't tell a count from a constant.

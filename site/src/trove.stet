@@ -25,6 +25,8 @@ pub table Kind | noun: Str     | plural: Str    | minutes_to_open: Int {
 
 pub fn Kind.is_container(self) -> Bool { @minutes_to_open > 0 }
 
+pub fn Kind.has_pages(self) -> Bool { self is :email | :scan | :letter | :sheet }
+
 pub type Pages = Int where 1 <= it <= 100
 
 // A damaged document fails at `stage` this many times before it can be read.
@@ -42,6 +44,10 @@ pub data Document {
   damage: Damage? = none,
   // The ids of the documents that are directly inside this one.
   contents: List<Size> = [],
+}
+
+pub fn Document.page_count(self) -> Int {
+  if @kind.has_pages() { @pages } else { 0 }
 }
 
 // The minutes that one worker needs for a first try, which is 0 for a stage that isn't needed.
