@@ -1,3 +1,4 @@
+import json
 import test_tabs { BrowserTab, css, open_tab, wait }
 import ./steps { open_practice, run_out, step, text }
 
@@ -157,4 +158,45 @@ test "no query pushes Undo off the screen, however wide or long it is" {
       wait(15s)
     }
   }
+}
+
+fn titles(queries: [Str]) -> List<Text> { queries.map(query => "“{query}”") }
+
+// The bins ignore presses for a moment after each removal.
+fn remove(tab: BrowserTab, query: Str) {
+  tab.click("Remove {query}")
+  wait(600ms)
+}
+
+test "Undo puts a search back with as many below it as before" {
+  tab = open_practice()
+  save_each(tab, ["fuel", "wages", "paint"])
+  remove(tab, "wages")
+  tab.click("Undo")
+  expect own_searches(tab) == titles(["paint", "wages", "fuel"])
+  remove(tab, "fuel")
+  save_each(tab, ["rust"])
+  tab.click("Undo")
+  expect own_searches(tab) == titles(["rust", "paint", "wages", "fuel"])
+}
+
+// Fills the browser's storage as another tab, or an earlier version of the page, would have.
+fn store(tab: BrowserTab, queries: [Str]) {
+  tab.store(:local, "searches", json.encode(queries.map(query => Search { query })))
+}
+
+test "searches that have come to mean the same keep their own cards" {
+  queries = ["fee €", "fee", "480,000", "480000"]
+  tab = open_practice()
+  store(tab, queries)
+  expect own_searches(tab) == titles(queries)
+  for query in queries {
+    remove(tab, query)
+    expect own_searches(tab) == titles(queries.filter(other => other != query))
+    tab.click("Undo")
+    expect own_searches(tab) == titles(queries)
+  }
+
+  tab.type("Search the trove", "480.000")
+  expect tab.is_disabled("Saved")
 }
