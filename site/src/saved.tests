@@ -1,5 +1,5 @@
 import json
-import test_tabs { BrowserTab, css, open_tab, wait }
+import test_tabs { BrowserTab, css, open_tab, role, wait }
 import ./steps { open_practice, run_out, step, text }
 
 with test_tabs
@@ -120,7 +120,7 @@ test "however a bin is pressed twice, no other search goes, and one Undo brings 
       expect own_searches(tab) == before.filter(title => title != "“{query}”")
       tab.click("Undo")
       wait(1s)
-      expect own_searches(tab).sorted() == before.sorted()
+      expect own_searches(tab) == before
     }
   }
 }
@@ -181,14 +181,14 @@ test "Undo puts a search back with as many below it as before" {
 }
 
 // Fills the browser's storage as another tab, or an earlier version of the page, would have.
-fn store(tab: BrowserTab, queries: [Str]) {
-  tab.store(:local, "searches", json.encode(queries.map(query => Search { query })))
+fn store(tab: BrowserTab, searches: List<Search>) {
+  tab.store(:local, "searches", json.encode(searches))
 }
 
 test "searches that have come to mean the same keep their own cards" {
   queries = ["fee €", "fee", "480,000", "480000"]
   tab = open_practice()
-  store(tab, queries)
+  store(tab, queries.map(query => Search { query }))
   expect own_searches(tab) == titles(queries)
   for query in queries {
     remove(tab, query)
@@ -199,4 +199,75 @@ test "searches that have come to mean the same keep their own cards" {
 
   tab.type("Search the trove", "480.000")
   expect tab.is_disabled("Saved")
+}
+
+// Each of these could once be saved beside the others. The last has no word, and so no card.
+const look_alikes: List<Search> = [
+  Search { query: "fee" },
+  Search { query: "fee €" },
+  Search { query: "fee", folders: [:legal] },
+  Search { query: "480,000" },
+  Search { query: "480000" },
+  Search { query: "€" },
+]
+
+type Pick = Int where 0 <= it <= 5
+
+fn picked(picks: [Pick]) -> List<Search> {
+  var searches = List<Search>()
+  for pick in picks {
+    if not searches.has(look_alikes[pick]) { searches.push(look_alikes[pick]) }
+  }
+
+  searches
+}
+
+fn with_cards(searches: [Search]) -> List<Search> { searches.filter(it => it.query != "€") }
+
+fn expect_cards(tab: BrowserTab, expected: [Search]) {
+  expect own_searches(tab) == expected.map(it => "“{it.query}”")
+  expect tab.texts(css(".saved li:has(.remove) header small")) == expected.map(scope_text)
+}
+
+test "a bin removes its own card, and Undo puts it back, whatever is saved meanwhile" (
+  picks: [Pick; 5],
+  bin: Pick,
+  meanwhile: List<Pick>?,
+) {
+  set_time_limit(180s)
+  before = with_cards(picked(picks))
+  if before.is_empty() { return }
+  at = bin % before.size
+  tab = open_tab("/")
+  tab.click("Pause")
+  store(tab, picked(picks))
+  tab.click(css(".saved li:nth-child({at + 1}) .remove"))
+  expect_cards(tab, before[..at] + before[at + 1..])
+
+  var expected = copy before
+  if meanwhile is some(later) {
+    store(tab, picked(later))
+    expected = with_cards(picked(later))
+    below = before.size - 1 - at
+    if not expected.has(before[at]) { expected.insert(max(expected.size - below, 0), before[at]) }
+  }
+
+  tab.click("Undo")
+  expect_cards(tab, expected)
+}
+
+test "Undo adds nothing if the search was saved again, with its folders in any order" {
+  tab = open_practice()
+  store(tab, [Search { query: "fee", folders: [:legal, :fleet] }])
+  remove(tab, "fee")
+  tab.type("Search the trove", "fee")
+  for title in ["Fleet drive", "Legal drive"] {
+    tab.type("Folders to search", title)
+    tab.click(role(:option, title))
+  }
+
+  tab.click("Save")
+  tab.click("Saved searches")
+  tab.click("Undo")
+  expect own_searches(tab) == titles(["fee"])
 }
