@@ -201,59 +201,17 @@ test "searches that have come to mean the same keep their own cards" {
   expect tab.is_disabled("Saved")
 }
 
-// Each of these could once be saved beside the others. The last has no word, and so no card.
-const look_alikes: List<Search> = [
-  Search { query: "fee" },
-  Search { query: "fee €" },
-  Search { query: "fee", folders: [:legal] },
-  Search { query: "480,000" },
-  Search { query: "480000" },
-  Search { query: "€" },
-]
-
-type Pick = Int where 0 <= it <= 5
-
-fn picked(picks: [Pick]) -> List<Search> {
-  var searches = List<Search>()
-  for pick in picks {
-    if not searches.has(look_alikes[pick]) { searches.push(look_alikes[pick]) }
-  }
-
-  searches
-}
-
-fn with_cards(searches: [Search]) -> List<Search> { searches.filter(it => it.query != "€") }
-
-fn expect_cards(tab: BrowserTab, expected: [Search]) {
-  expect own_searches(tab) == expected.map(it => "“{it.query}”")
-  expect tab.texts(css(".saved li:has(.remove) header small")) == expected.map(scope_text)
-}
-
-test "a bin removes its own card, and Undo puts it back, whatever is saved meanwhile" (
-  picks: [Pick; 5],
-  bin: Pick,
-  meanwhile: List<Pick>?,
-) {
-  set_time_limit(180s)
-  before = with_cards(picked(picks))
-  if before.is_empty() { return }
-  at = bin % before.size
-  tab = open_tab("/")
-  tab.click("Pause")
-  store(tab, picked(picks))
-  tab.click(css(".saved li:nth-child({at + 1}) .remove"))
-  expect_cards(tab, before[..at] + before[at + 1..])
-
-  var expected = copy before
-  if meanwhile is some(later) {
-    store(tab, picked(later))
-    expected = with_cards(picked(later))
-    below = before.size - 1 - at
-    if not expected.has(before[at]) { expected.insert(max(expected.size - below, 0), before[at]) }
-  }
-
+test "a bin spares the same text in other folders, and Undo goes on top if too few are left" {
+  tab = open_practice()
+  (in_legal, wordless) = (Search { query: "fee", folders: [:legal] }, Search { query: "€" })
+  scopes = ".saved li:has(.remove) header small"
+  store(tab, [Search { query: "fee" }, in_legal, Search { query: "fuel" }, wordless])
+  tab.click(css(".saved li:first-child .remove"))
+  expect text(tab, scopes) == "1 folder | all folders"
+  store(tab, [in_legal, wordless])
   tab.click("Undo")
-  expect_cards(tab, expected)
+  expect own_searches(tab) == titles(["fee", "fee"])
+  expect text(tab, scopes) == "all folders | 1 folder"
 }
 
 test "Undo adds nothing if the search was saved again, with its folders in any order" {

@@ -1,6 +1,7 @@
 // The search that's in the search box, whose answer follows the pile, and the ones that are saved.
 import storage
 import widgets/toasts
+import ./cards
 import ./desk
 import ./folders { Folder }
 import ./reporters
@@ -27,7 +28,7 @@ pub fn clear() { @current = Search {} }
 
 // The editor's own saved searches, which outlast a reload.
 live stored = storage.slot("searches", List<Search>())
-pub live own = @stored.value.filter(saved => saved.has_words())
+pub live own = cards.shown(@stored.value)
 
 pub live is_saved = (@own + reporters.all.map(reporter => copy reporter.search)).any(
   saved => saved.identity() == @current.identity()
@@ -44,9 +45,9 @@ pub fn save(wanted: Search) {
 pub action remove(unwanted: Search) {
   overlap if running
 
-  @stored.change(saved => saved.retain(other => other.identity() != unwanted.identity()))
+  below = @stored.change(saved => cards.remove(edit saved, unwanted)) else return
   if await toasts.show_with_button("Removed “{shortened(unwanted.query)}”.", "Undo") {
-    save(unwanted)
+    @stored.change(saved => cards.put_back(edit saved, unwanted, below))
   }
 }
 
