@@ -45,7 +45,7 @@ fn promised_finish(shift: Shift) -> Int {
   shift.minute + (left else panic("every stage has a worker"))
 }
 
-// At the opening minute, these troves' promises run from 180 minutes early to 123 late. README.md
+// At the opening minute, these troves' promises run from 42 minutes early to 123 late. README.md
 // has the spread over more troves, some of which are further out.
 test "the finishing time is near the real one, and within ten minutes once all is opened" {
   set_time_limit(120s)
