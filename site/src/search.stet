@@ -149,6 +149,7 @@ pub proof fn no_blind_spot_means_nothing_is_missed(pile: Pile, search: Search, a
     prove pile.is_found[at]
     prove pile.is_known_in(id, search.scope())
     prove known.has(id)
+    prove pile.status(id) == :searchable
   }
 }
 
