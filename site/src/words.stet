@@ -50,19 +50,20 @@ fn missing_from(sentence: Str, wanted: [Text]) -> List<Text> {
 // A word, or what lies between two words.
 type Run { text: Text, is_word: Bool }
 
+// A number's first group takes in its marks and its other groups.
 fn runs(text: Str) -> List<Run> {
   var found = plain_runs(text), at = 0
   while at < found.size {
-    groups = further_groups(found[at..])
-    if groups > 0 {
-      end = at + 1 + 2 * groups
-      found[at].text = found[at..end].map(part => copy part.text).join("")
-      found.remove_range(at + 1, end)
+    end = at + 1 + 2 * further_groups(found[at..])
+    for later in at + 1..end {
+      part = replace(edit found[later].text, "")
+      found[at].text.add(part)
     }
 
-    at += 1
+    at = end
   }
 
+  found.retain(run => not run.text.is_empty())
   found
 }
 
