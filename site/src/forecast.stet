@@ -53,12 +53,11 @@ pub type Forecast {
 pub fn of(pile: Pile) -> Forecast {
   copies = first_copies(pile)
   samples = take_samples(pile, copies)
-  var guesses = List<Guess>(), hidden = Load {}
+  var guesses = List<Guess>()
   for family in Family.all {
     for kind in Kind.all {
       sample = samples.get((family, kind)) else continue
       one = expected_inside(samples, family, kind)
-      hidden.add(one, F64(sample.unopened))
       guesses.push(Guess {
         family,
         kind,
@@ -71,16 +70,59 @@ pub fn of(pile: Pile) -> Forecast {
     }
   }
 
+  work = workload(pile, copies, samples, pile.known())
+  Forecast { guesses, minutes: Stage.all.map(stage => work.minutes_at(stage)), samples }
+}
+
+// The work that remains in some known documents, and in what they're expected to hold.
+pub type Workload {
+  // Both are by stage.
+  known: List<Int>,
+  expected: [F64; 4],
+  // Whether one of them is an unopened file that there's nothing to compare with.
+  pub readonly is_too_low: Bool,
+}
+
+pub fn Workload.minutes_at(self, stage: Stage) -> Int {
+  @known[stage.step] + nearest(@expected[stage.step])
+}
+
+// Even a part of a minute counts here.
+pub fn Workload.has_work_at(self, stage: Stage) -> Bool {
+  @known[stage.step] > 0 or @expected[stage.step] > 0.0
+}
+
+// Name each document once. Their order doesn't matter, even to the rounding.
+pub fn Forecast.workload_of(self, pile: Pile, ids: [Size]) -> Workload {
+  workload(pile, first_copies(pile), @samples, ids)
+}
+
+fn workload(pile: Pile, copies: [Location], samples: Samples, ids: [Size]) -> Workload {
+  unopened = Set.of(ids.filter(id => pile.status(id) == :waiting(:open)))
+  var counts = Map<(Family, Kind), Int>(), hidden = Load {}
+  for location in copies {
+    if not unopened.has(location.document) { continue }
+    kind = pile.trove.documents[location.document].kind
+    counts.get_or_insert((location.folder.family, kind), 0) += 1
+  }
+
+  for family in Family.all {
+    for kind in Kind.all {
+      count = counts.get((family, kind)) else continue
+      hidden.add(expected_inside(samples, family, kind), F64(count))
+    }
+  }
+
   // Similar folders may be in other languages, so their minutes of translating are no guide.
-  hidden.minutes[Stage.translate.step] = expected_translating(pile, copies, samples)
+  hidden.minutes[Stage.translate.step] = expected_translating(pile, copies, samples, unopened)
 
-  known = pile.known()
-  minutes = Stage.all.map(stage => {
-    known.sum(id => pile.progress[id].minutes_left(pile.trove.documents[id], stage))
-      + nearest(hidden.minutes[stage.step])
-  })
-
-  Forecast { guesses, minutes, samples }
+  Workload {
+    known: Stage.all.map(stage => {
+      ids.sum(id => pile.progress[id].minutes_left(pile.trove.documents[id], stage))
+    }),
+    expected: hidden.minutes,
+    is_too_low: counts.any((key, _) => basis_for(samples, key.0, key.1) == :nothing),
+  }
 }
 
 // Each document counts once, in the first place where it's been found.
@@ -163,14 +205,19 @@ data Group { pages: Int = 0, foreign_pages: Int = 0, unopened: Map<(Family, Kind
 
 // An unopened file's pages are expected to need translating as often as the known pages in its
 // folder's group do. Each of those takes a minute.
-fn expected_translating(pile: Pile, copies: [Location], samples: Samples) -> F64 {
+fn expected_translating(
+  pile: Pile,
+  copies: [Location],
+  samples: Samples,
+  unopened: Set<Size>,
+) -> F64 {
   var english = Group {}, others = Group {}
   for location in copies {
     document = pile.trove.documents[location.document]
     edit group = if location.folder.language == :english { english } else { others }
     group.pages += document.page_count()
     if document.language != :english { group.foreign_pages += document.page_count() }
-    if pile.status(location.document) == :waiting(:open) {
+    if unopened.has(location.document) {
       group.unopened.get_or_insert((location.folder.family, document.kind), 0) += 1
     }
   }

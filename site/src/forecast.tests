@@ -1,6 +1,6 @@
 import ./crew
 import ./folders { Language }
-import ./helpers { practice_pile, settle, settle_all }
+import ./helpers { id_of, practice_pile, settle, settle_all }
 import ./invent
 import ./practice
 import ./trove { Damage, Pages, Trove }
@@ -27,6 +27,19 @@ test "an unopened mailbox is expected to hold what a similar one did, at every d
   // Each stage has the known work first, and then what's expected in the mailbox and the zip file.
   // Half of the mailbox's 4 pages should need translating, as half of Lisbon's do.
   expect of(pile).minutes == [11 + 5, 10 + 2 + 2, 2 + 2, 8 + 5 + 2]
+}
+
+test "some documents' workload has just their own work, and what's expected inside them" {
+  var pile = practice_pile()
+  mailbox = [id_of(pile, "rios.mbox")]
+  expect of(pile).workload_of(pile, mailbox).is_too_low
+  expect not of(pile).workload_of(pile, [id_of(pile, "fax.tif")]).is_too_low
+
+  // The second mailbox takes 8 minutes to open and 1 to index, and should be like the first.
+  settle(edit pile, ["voss.mbox", "Lunch.eml", "The consultant.eml", "payments.zip"])
+  work = of(pile).workload_of(pile, mailbox)
+  expect Stage.all.map(stage => work.minutes_at(stage)) == [8 + 5, 2, 2, 1 + 5]
+  expect not work.is_too_low
 }
 
 test "nothing is expected once all that can be opened has been" {
