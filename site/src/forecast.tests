@@ -1,9 +1,9 @@
 import ./crew
-import ./folders { Language }
+import ./drawn { File, all_known, model_pages, model_share, pile_of, shelves, twin_of }
 import ./helpers { id_of, practice_pile, settle, settle_all }
 import ./invent
 import ./practice
-import ./trove { Damage, Pages, Trove }
+import ./trove { Trove }
 
 test "with nothing opened, the estimate admits that it has nothing to go by" {
   pile = practice_pile()
@@ -101,97 +101,6 @@ test "expected pages need translating as often as the known ones in their group 
   expect translating(worked_on(invent.trove(1), 130)) == 2196
 }
 
-// Two families, each with a folder in English and one that isn't.
-const shelves = [Folder.chairman, :panama_mail, :legal, :fleet]
-
-type Shelf = Int where 0 <= it <= 3
-
-// A container holds some of the files before it, which are picked by counting back.
-data File {
-  kind: Kind,
-  language: Language,
-  pages: Pages,
-  fails_at: Stage?,
-  holds: [u8?; 3],
-  shelves: [Shelf?; 2],
-  is_worked_on: Bool,
-}
-
-fn File.document(self, id: Size) -> Document {
-  picks = @holds.filter_map(back => if id > 0 and @kind.is_container() { back } else { none })
-  Document {
-    name: "file{id}",
-    kind: @kind,
-    language: @language,
-    pages: @pages,
-    damage: @fails_at.map(stage => Damage { stage, failures: 1 }),
-    contents: picks.map(back => Size(id - 1 - Int(back) % id)),
-  }
-}
-
-fn pile_of(files: [File]) -> Pile {
-  var made = Trove()
-  for id, file in files {
-    _ = made.add(file.document(id))
-    for shelf in file.shelves.filter_map(shelf => shelf) { made.file(id, shelves[shelf]) }
-  }
-
-  var pile = Pile(made)
-  for id, file in reverse files {
-    if file.is_worked_on and pile.known().has(id) { settle(edit pile, ["file{id}"]) }
-  }
-
-  pile
-}
-
-// A slow model of the rule for translating. It starts from each known document's first found copy.
-data Known { document: Document, status: Status, folder: Folder, holder: Kind? }
-
-fn all_known(pile: Pile) -> List<Known> {
-  (documents, locations) = (pile.trove.documents, pile.trove.locations)
-  pile.known().map(id => {
-    first = locations[pile.locations_of(id)[0]]
-    Known {
-      document: documents[id],
-      status: pile.status(id),
-      folder: first.folder,
-      holder: first.inside.map(outer => documents[locations[outer].document].kind),
-    }
-  })
-}
-
-fn Known.pages(self) -> Int {
-  if @document.kind is :email | :scan | :letter | :sheet { @document.pages } else { 0 }
-}
-
-fn model_pages(known: [Known], family: Family, kind: Kind) -> F64 {
-  for compared in [known.filter(it => it.folder.family == family), known.list()] {
-    opened = compared.count(it => it.document.kind == kind and it.status.is_opened())
-    if opened == 0 { continue }
-    var pages = 0.0
-    for inner in compared.filter(it => it.holder == kind) {
-      pages += F64(inner.pages())
-      if Int(inner.document.kind) > Int(kind) {
-        pages += model_pages(known, family, inner.document.kind)
-      }
-    }
-
-    return pages / F64(opened)
-  }
-
-  0.0
-}
-
-fn model_share(known: [Known], folder: Folder) -> F64 {
-  group = known.filter(it => (it.folder.language == :english) == (folder.language == :english))
-  pages = group.sum(it => it.pages())
-  if pages == 0 {
-    return if folder.language == :english { 0.0 } else { 1.0 }
-  }
-
-  F64(group.filter(it => it.document.language != :english).sum(it => it.pages())) / F64(pages)
-}
-
 test "in any pile, the translating that remains is what a slow model expects" (files: [File; 10]) {
   pile = pile_of(files)
   known = all_known(pile)
@@ -212,16 +121,7 @@ test "the estimate is the same whatever the documents that haven't been found ar
   others: [File; 10],
 ) {
   pile = pile_of(files)
-  var changed = copy files
-  for id, other in others {
-    if not pile.known().has(id) {
-      changed[id] = File { ..other, shelves: [none, none] }
-    } else if not pile.status(id).is_opened() {
-      changed[id].holds = other.holds
-    }
-  }
-
-  twin = pile_of(changed)
+  twin = twin_of(files, others)
   expect of(twin) == of(pile)
   for folder in shelves {
     expect of(twin).hidden_in(twin, [folder]) == of(pile).hidden_in(pile, [folder])
