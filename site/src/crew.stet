@@ -39,6 +39,25 @@ pub fn queue(pile: Pile, stage: Stage) -> List<Size> {
   waiting
 }
 
+// The queues of all the stages as one line, in that same order.
+pub fn line(pile: Pile) -> List<Size> {
+  claim every id: Size {
+    result.has(id) == (pile.is_known_in(id, Folder.all) and pile.status(id) is :waiting(_))
+  }
+
+  claim result.all_distinct(id => id)
+  claim every later in 0..result.size {
+    every earlier in 0..later {
+      pile.priorities()[result[earlier]].level >= pile.priorities()[result[later]].level
+    }
+  }
+
+  priorities = pile.priorities()
+  var waiting = pile.known().filter(id => pile.status(id) is :waiting(_))
+  waiting.sort_by(id => -priorities[id].level)
+  waiting
+}
+
 // The documents that a stage's workers have in hand, one each, from the front of its queue.
 pub fn in_hand(pile: Pile, crew: [Worker], stage: Stage) -> List<Size> {
   claim result.size == min(headcount(crew, stage), queue(pile, stage).size)

@@ -84,18 +84,23 @@ fn Known.pages(self) -> Int {
 }
 
 pub fn model_pages(known: [Known], family: Family, kind: Kind) -> F64 {
+  model_inside(known, family, kind, it => it.pages())
+}
+
+// How much of something an unopened file should hold, at any depth.
+pub fn model_inside(known: [Known], family: Family, kind: Kind, measure: fn(Known) -> Int) -> F64 {
   for compared in [known.filter(it => it.folder.family == family), known.list()] {
     opened = compared.count(it => it.document.kind == kind and it.status.is_opened())
     if opened == 0 { continue }
-    var pages = 0.0
+    var total = 0.0
     for inner in compared.filter(it => it.holder == kind) {
-      pages += F64(inner.pages())
+      total += F64(measure(inner))
       if Int(inner.document.kind) > Int(kind) {
-        pages += model_pages(known, family, inner.document.kind)
+        total += model_inside(known, family, inner.document.kind, measure)
       }
     }
 
-    return pages / F64(opened)
+    return total / F64(opened)
   }
 
   0.0

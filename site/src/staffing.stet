@@ -31,6 +31,11 @@ fn minutes_left(pile: Pile, id: Size, stage: Stage) -> Int {
   pile.progress[id].minutes_left(pile.trove.documents[id], stage)
 }
 
+// The minutes that one document still needs, over all the stages.
+pub fn minutes_to_go(pile: Pile, id: Size) -> Int {
+  Stage.all.sum(stage => minutes_left(pile, id, stage))
+}
+
 pub fn slowest(pile: Pile, workers: [Worker], minutes: [Int]) -> Stage {
   Stage.all.max_by(stage => time_at(stage, pile, workers, minutes) else Int.max_value()) else :open
 }
@@ -49,7 +54,7 @@ pub fn time_to_finish(pile: Pile, workers: [Worker], minutes: [Int]) -> Int? {
 
   var time = try time_at(slowest(pile, workers, minutes), pile, workers, minutes)
   for id in pile.known() {
-    time = max(time, Stage.all.sum(stage => minutes_left(pile, id, stage)))
+    time = max(time, minutes_to_go(pile, id))
   }
 
   time

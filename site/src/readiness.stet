@@ -1,0 +1,65 @@
+// When a search's folders will all be complete. It rests on the estimate, so it's a guess.
+import ./crew { Worker, headcount }
+import ./folders { Folder }
+import ./forecast { Forecast }
+import ./pile { Pile }
+import ./shift { clock_text, duration_text }
+import ./staffing
+import ./trove { Stage }
+
+pub type Readiness = now | about(minutes: Int) | at_least(minutes: Int) | unstaffed(Stage)
+
+pub fn of(pile: Pile, workers: [Worker], outlook: Forecast, scope: [Folder]) -> Readiness {
+  claim (result == :now) == every folder in scope { pile.is_complete(folder) }
+  claim if result is :unstaffed(stage) { headcount(workers, stage) == 0 }
+
+  // No time is promised before each of the search's own documents could be done.
+  claim every id in pile.known_in(scope) {
+    if result.wait() is some(wait) { wait >= staffing.minutes_to_go(pile, id) }
+  }
+
+  own = pile.known_in(scope).filter(id => pile.status(id) is :waiting(_))
+  if own.is_empty() { return :now }
+
+  own_work = outlook.workload_of(pile, own)
+  line_work = outlook.workload_of(pile, line_through(pile, own))
+  var wait = 0
+  for stage in Stage.all {
+    minutes = line_work.minutes_at(stage)
+    if not own_work.has_work_at(stage) or minutes == 0 { continue }
+    hands = headcount(workers, stage)
+    if hands == 0 { return :unstaffed(stage) }
+    wait = max(wait, minutes.ceil_div(hands))
+  }
+
+  for id in own { wait = max(wait, staffing.minutes_to_go(pile, id)) }
+  if line_work.is_too_low { :at_least(wait) } else { :about(wait) }
+}
+
+// The line of waiting documents, cut after the last of these.
+fn line_through(pile: Pile, own: [Size]) -> List<Size> {
+  wanted = Set.of(own)
+  var line = crew.line(pile)
+  last = line.find_last_where(id => wanted.has(id)) else panic("every waiting document is in line")
+  line.truncate(last + 1)
+  line
+}
+
+// The minutes to wait. It's none if nobody is doing some of the work.
+pub fn Readiness.wait(self) -> Int? {
+  match self {
+    :now => 0
+    :about(minutes) | :at_least(minutes) => minutes
+    :unstaffed(_) => none
+  }
+}
+
+// `minute` is the time on the clock.
+pub fn Readiness.sentence(self, minute: Int) -> Text {
+  match self {
+    :now => "Ready now."
+    :about(wait) => "Ready in about {duration_text(wait)}, at {clock_text(minute + wait)}."
+    :at_least(wait) => "Ready in at least {duration_text(wait)}, at {clock_text(minute + wait)}."
+    :unstaffed(stage) => "Not ready until someone is on “{stage.title}”."
+  }
+}

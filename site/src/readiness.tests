@@ -1,0 +1,188 @@
+import ./drawn {
+  File, Known, all_known, model_inside, model_pages, model_share, pile_of, shelves, twin_of,
+}
+import ./folders { Priority }
+import ./forecast
+import ./helpers { practice_pile, settle }
+import ./invent
+import ./shift { Shift }
+import ./trove { Document, Trove }
+
+fn ready(pile: Pile, workers: [Worker], scope: [Folder]) -> Readiness {
+  of(pile, workers, forecast.of(pile), scope)
+}
+
+fn crew_at(stages: [Stage]) -> List<Worker> { stages.map(stage => Worker { name: "", stage }) }
+
+test "a search waits for what's ahead of it in line, at the stages that it needs" {
+  var pile = practice_pile()
+  workers = crew_at(Stage.all)
+
+  // Lisbon has 8 minutes of scans. The chairman's mailbox is ahead of it, and needs no reading.
+  expect ready(pile, workers, [:lisbon_files]) == :at_least(8)
+  expect ready(pile, workers, [:chairman]) == :at_least(8 + 1)
+  expect ready(pile, workers, [:finance]) == :at_least(8 + 3 + 3)
+  expect ready(pile, workers, [:legal]) == :now
+  pile.set_priority(:lisbon_files, :high)
+  expect ready(pile, workers, [:lisbon_files]) == :about(8)
+  pile.set_priority(:finance, :urgent)
+  expect ready(pile, workers, [:finance]) == :at_least(3 + 3)
+}
+
+test "only an empty stage that the search needs holds it up, and the earliest is named" {
+  pile = practice_pile()
+  expect ready(pile, crew_at([:index]), [:lisbon_files]) == :unstaffed(:scan)
+  expect ready(pile, crew_at([:index]), Folder.all) == :unstaffed(:open)
+  expect ready(pile, crew_at([:open, :index]), [:finance]) == :at_least(14)
+  expect ready(pile, [], [:legal]) == :now
+}
+
+test "a part of a minute makes a stage count, but alone it needs no worker" {
+  var made = Trove()
+  scan = made.add(Document { name: "scan", kind: :scan })
+  made.file(made.add(Document { name: "full", kind: :email, contents: [scan] }), :chairman)
+  for _ in 0..4 {
+    made.file(made.add(Document { name: "empty", kind: :email }), :chairman)
+  }
+
+  made.file(made.add(Document { name: "long", kind: :scan, pages: 20 }), :lisbon_files)
+  made.file(made.add(Document { name: "last", kind: :email }), :laptops)
+  var pile = Pile(made)
+  pile.work_on([2, 3, 4, 5])
+  settle(edit pile, ["full", "scan"])
+
+  // One email in five held a scan, so the last one should need 0.4 minutes of reading.
+  expect ready(pile, crew_at(Stage.all), [:laptops]) == :about(40)
+  settle(edit pile, ["long"])
+  expect ready(pile, crew_at([:open, :index]), [:laptops]) == :about(5)
+}
+
+// A slow model of the rule. `nudge` is added before rounding, since a sum that should end in
+// exactly a half may fall on either side of it.
+fn model(pile: Pile, workers: [Worker], scope: [Folder], nudge: F64) -> Readiness {
+  var line = List<Size>()
+  for priority in [Priority.urgent, :high, :normal] {
+    for id in pile.known() {
+      if pile.status(id) is :waiting(_) and pile.priorities()[id] == priority { line.push(id) }
+    }
+  }
+
+  own = line.filter(
+    id => pile.locations_of(id).any(at => scope.has(pile.trove.locations[at].folder))
+  )
+  last = own.last() else return :now
+  while line.last() != last { _ = line.pop() }
+
+  var waits = own.map(id => Stage.all.sum(stage => left(pile, id, stage)))
+  for stage in Stage.all {
+    if model_work(pile, own, stage) == 0.0 { continue }
+    work = (model_work(pile, line, stage) + nudge).round().to_int() else panic("it's finite")
+    hands = workers.count(worker => worker.stage == stage)
+    if work > 0 and hands == 0 { return :unstaffed(stage) }
+    if work > 0 { waits.push((work + hands - 1) / hands) }
+  }
+
+  opened = all_known(pile).filter(it => it.status.is_opened()).map(it => it.document.kind)
+  is_blind = line.any(
+    id => pile.status(id) == :waiting(:open) and not opened.has(pile.trove.documents[id].kind)
+  )
+  wait = waits.max() else panic("it has a document of its own")
+  if is_blind { :at_least(wait) } else { :about(wait) }
+}
+
+fn left(pile: Pile, id: Size, stage: Stage) -> Int {
+  pile.progress[id].minutes_left(pile.trove.documents[id], stage)
+}
+
+fn model_work(pile: Pile, ids: [Size], stage: Stage) -> F64 {
+  known = all_known(pile)
+  var minutes = 0.0
+  for at, id in pile.known() {
+    if not ids.has(id) { continue }
+    minutes += F64(left(pile, id, stage))
+    if pile.status(id) == :waiting(:open) { minutes += model_hidden(known, known[at], stage) }
+  }
+
+  minutes
+}
+
+fn model_hidden(known: [Known], file: Known, stage: Stage) -> F64 {
+  (family, kind) = (file.folder.family, file.document.kind)
+  if stage == :translate {
+    return model_pages(known, family, kind) * model_share(known, file.folder)
+  }
+
+  model_inside(known, family, kind, it => it.document.minutes_at(stage))
+}
+
+// How a drawn pile has been steered, and which of its folders are searched.
+data Setup { priorities: [Priority; 4], stages: [Stage; 7], is_searched: [Bool; 4], minutes: u8 }
+
+fn Setup.promoted(self, take pile: Pile) -> Pile {
+  for at, priority in @priorities { pile.set_priority(shelves[at], priority) }
+  pile
+}
+
+// A few minutes of work leave some documents partway through.
+fn Setup.pile(self, files: [File]) -> Pile {
+  var pile = @promoted(pile_of(files))
+  for _ in 0..@minutes % 8 { crew.work_a_minute(edit pile, crew_at(@stages)) }
+  pile
+}
+
+fn Setup.scope(self) -> List<Folder> {
+  [0, 1, 2, 3].filter(at => @is_searched[at]).map(at => shelves[at])
+}
+
+test "in any pile, a ready time is what a slow model says" (files: [File; 10], setup: Setup) {
+  (pile, workers, scope) = (setup.pile(files), crew_at(setup.stages), setup.scope())
+  expect [-0.000001, 0.000001]
+    .map(nudge => model(pile, workers, scope, nudge))
+    .has(ready(pile, workers, scope))
+}
+
+test "the line has each stage's queue in its order" (files: [File; 10], setup: Setup) {
+  pile = setup.pile(files)
+  for stage in Stage.all {
+    expect crew.line(pile).filter(id => pile.status(id) == :waiting(stage))
+      == crew.queue(pile, stage)
+  }
+}
+
+test "a ready time is the same whatever the documents that haven't been found are" (
+  files: [File; 10],
+  others: [File; 10],
+  setup: Setup,
+) {
+  (pile, twin) = (setup.promoted(pile_of(files)), setup.promoted(twin_of(files, others)))
+  workers = crew_at(setup.stages)
+  expect ready(twin, workers, setup.scope()) == ready(pile, workers, setup.scope())
+}
+
+fn expect_the_finishing_time(pile: Pile, workers: [Worker]) {
+  (outlook, all) = (forecast.of(pile), ready(pile, workers, Folder.all))
+  expect all.wait() == staffing.time_to_finish(pile, workers, outlook.minutes)
+  if all is :unstaffed(stage) {
+    expect stage == staffing.slowest(pile, workers, outlook.minutes)
+  } else {
+    expect (all is :at_least(_)) == (outlook.unguessable() > 0)
+  }
+}
+
+test "for all folders, it's the pile's finishing time" (files: [File; 10], setup: Setup) {
+  expect_the_finishing_time(setup.pile(files), crew_at(setup.stages))
+}
+
+test "that holds all through a full-size run, with promotions and retries" {
+  set_time_limit(120s)
+  var run = Shift(invent.trove(2))
+  run.set_priority(:dakar_server, :urgent)
+  run.set_priority(:legal, :high)
+  while run.is_anyone_busy() {
+    expect_the_finishing_time(run.pile, run.workers)
+    run.advance(23)
+    for id in run.pile.failures() { run.retry(id) }
+  }
+
+  expect ready(run.pile, run.workers, Folder.all) == :now
+}
