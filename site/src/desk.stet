@@ -4,6 +4,7 @@ import ./folders { Folder, Priority }
 import ./forecast
 import ./invent
 import ./practice
+import ./readiness { Readiness }
 import ./shift { Shift }
 import ./staffing
 import ./tally
@@ -34,6 +35,10 @@ pub live failures = @pile.failures()
 pub live retryable = @failures.filter(id => @pile.progress[id].can_retry())
 pub live is_anyone_busy = @shift.is_anyone_busy()
 pub live is_finished = @totals.is_settled()
+
+pub fn readiness_of(scope: [Folder]) -> Readiness {
+  readiness.of(@pile, @shift.workers, @outlook, scope)
+}
 
 fn invented_shift(seed: Int) -> Shift {
   var started = Shift(invent.trove(seed))

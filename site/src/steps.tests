@@ -1,5 +1,5 @@
 // Steps that the page tests share.
-import test_tabs { BrowserTab, css, open_tab, wait }
+import test_tabs { BrowserTab, css, open_tab, role, wait }
 
 // The practice trove, paused at its first minute. practice.stet has a map of it.
 pub fn open_practice() -> BrowserTab {
@@ -7,6 +7,21 @@ pub fn open_practice() -> BrowserTab {
   tab.click("Start over")
   tab.click("With a tiny practice trove")
   tab
+}
+
+// The first trove, paused at Mon 10:10.
+pub fn open_paused() -> BrowserTab {
+  tab = open_tab("/")
+  tab.click("Pause")
+  tab
+}
+
+// Types a new search of one folder.
+pub fn search_in(tab: BrowserTab, query: Str, folder: Str) {
+  tab.press_in("Search the trove", "escape")
+  tab.type("Search the trove", query)
+  tab.type("Folders to search", folder)
+  tab.click(role(:option, folder))
 }
 
 pub fn step(tab: BrowserTab, minutes: Int) {

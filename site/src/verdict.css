@@ -9,5 +9,6 @@
 .unread.any { min-width: 3px }
 .beyond { background: radial-gradient(var(--expected) 1px, transparent 1.4px) 0 0 / 4.5px 4.5px }
 
+.ready { font-size: 0.82rem; line-height: 1.35; text-wrap: wrap }
 .blind-spot { color: var(--muted-foreground); font-size: 0.82rem; line-height: 1.35; text-wrap: wrap }
 .empty-handed .blind-spot { color: var(--foreground); font-weight: 600 }

@@ -5,6 +5,7 @@ import ./search { Answer, Search }
 pub view Verdict(asked: Search, answer: Answer, children: view()) {
   live hidden = desk.outlook.hidden_in(desk.pile, asked.scope())
   live counts = answer.tally
+  live ready = desk.readiness_of(asked.scope())
 
   <div class="verdict" class.empty-handed={answer.hits.is_empty()}>
     <p class="found">
@@ -20,6 +21,7 @@ pub view Verdict(asked: Search, answer: Answer, children: view()) {
       <span class="beyond" style.flex-grow={@hidden else 0}></span>
     </div>
     <p class="blind-spot">"{answer.blind_spot()}{beyond(@hidden, @counts.unopened)}"</p>
+    <p class="ready">{@ready.sentence(desk.shift.minute)}</p>
   </div>
 }
 

@@ -1,7 +1,49 @@
+import test_tabs { css }
+import ./steps { open_paused, open_practice, search_in, step, text }
+
 test "the sentence about what isn't known yet agrees with its number" {
   expect beyond(1, 3) == " About 1 more is expected here."
   expect beyond(1200, 3) == " About 1,200 more are expected here."
   expect beyond(0, 1) == " 1 unopened file may hold more."
   expect beyond(none, 2) == " 2 unopened files may hold more."
   expect beyond(0, 0) == ""
+}
+
+test "every search says when it will be ready, after its blind spot" with test_tabs {
+  tab = open_paused()
+  expect tab.texts(css(".saved .blind-spot + .ready")) == [
+    "Ready in about 18 h 42 min, at Tue 04:52.",
+    "Ready in about 18 h 37 min, at Tue 04:47.",
+    "Ready in about 11 h 49 min, at Mon 21:59.",
+    "Ready in about 18 h 42 min, at Tue 04:52.",
+    "Ready in about 18 h 42 min, at Tue 04:52.",
+  ]
+  search_in(tab, "rust", "Chairman’s mail")
+  expect text(tab, ".results .ready") == "Ready now."
+  search_in(tab, "rust", "Lisbon file room")
+  expect text(tab, ".results .ready") == "Ready in about 3 h 41 min, at Mon 13:51."
+  tab.click("Save")
+  tab.click("Saved searches")
+  expect text(tab, ".saved li:first-child .ready") == "Ready in about 3 h 41 min, at Mon 13:51."
+}
+
+test "with everyone on Index, a search names the first stage that it needs" with test_tabs {
+  tab = open_paused()
+  for _ in 0..9 { tab.click("Add a worker to Index") }
+  expect tab.texts(css(".saved .ready"))
+      .map(it => it.starts_with("Not ready until someone is on “Open”."))
+    == [true; 5]
+  search_in(tab, "rust", "Lisbon file room")
+  expect text(tab, ".results .ready") == "Not ready until someone is on “Read scans”."
+  search_in(tab, "rust", "Chairman’s mail")
+  expect text(tab, ".results .ready") == "Ready now."
+}
+
+test "a ready time is an “at least” until there's something to compare with" with test_tabs {
+  tab = open_practice()
+  expect tab.texts(css(".saved .ready"))[..2]
+    == ["Ready in at least 7 min, at Mon 08:07.", "Ready now."]
+  step(tab, 9)
+  expect tab.texts(css(".saved .ready"))[2..4]
+    == ["Ready in about 1 min, at Mon 08:10.", "Ready in about 3 min, at Mon 08:12."]
 }
