@@ -32,7 +32,7 @@ pub live totals = tally.of(@pile, @pile.known())
 pub live outlook = forecast.of(@pile)
 pub live reading = @shift.reading()
 pub live failures = @pile.failures()
-pub live retryable = @failures.filter(id => @pile.progress[id].can_retry())
+pub live retryable = @pile.retryable_in(Folder.all)
 pub live is_anyone_busy = @shift.is_anyone_busy()
 pub live is_finished = @totals.is_settled()
 
@@ -69,9 +69,11 @@ pub fn set_priority(folder: Folder, priority: Priority) { @shift.set_priority(fo
 
 pub fn retry(id: Size) { @shift.retry(id) }
 
-pub fn retry_all() {
-  for id in copy @retryable { retry(id) }
+pub fn retry_in(scope: [Folder]) {
+  for id in @pile.retryable_in(scope) { retry(id) }
 }
+
+pub fn retry_all() { retry_in(Folder.all) }
 
 pub fn move_worker(move: sortable.Move<Text>) {
   move.apply(edit @shift.workers, worker => copy worker.name)

@@ -291,6 +291,14 @@ pub fn Pile.failures(self) -> List<Size> {
   @known().filter(id => @status(id) is :failed(_))
 }
 
+// The failed documents in these folders that have a try left, each once.
+pub fn Pile.retryable_in(self, scope: [Folder]) -> List<Size> {
+  claim every id: Size { result.has(id) == (@is_known_in(id, scope) and @progress[id].can_retry()) }
+  claim result.all_distinct(id => id)
+
+  @known_in(scope).filter(id => @progress[id].can_retry())
+}
+
 pub fn Pile.retry(edit self, id: Size) {
   // A failed file with a try left waits again where it failed, and keeps its count of failures.
   spec was = old @progress[id]

@@ -1,4 +1,5 @@
 import ./helpers { names, practice_pile, settle, settle_all }
+import ./trove { Damage, Document, Trove }
 
 test "before anything is read, a search finds nothing and says why" {
   given = answer(practice_pile(), Search { query: "Halcyon" })
@@ -69,4 +70,14 @@ test "a sign in the query costs no hit, whichever keyboard it came from" {
   }
 
   expect not Search { query: sign }.has_words()
+}
+
+test "a failed file with copies in two of a search's folders counts once" {
+  var made = Trove()
+  id = made.add(Document { name: "a", kind: :scan, damage: Damage { stage: :scan, failures: 1 } })
+  for folder in [Folder.legal, :fleet, :fleet] { made.file(id, folder) }
+  var pile = Pile(made)
+  settle_all(edit pile)
+  expect answer(pile, Search { query: "x", folders: [:legal, :fleet] }).tally.failed == 1
+  expect pile.retryable_in([:legal, :fleet]) == [id] and pile.retryable_in([:finance]).is_empty()
 }

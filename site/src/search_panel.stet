@@ -89,6 +89,13 @@ view Results(answer: Answer) {
         <Icon name={icons.bookmark}/>
         if searching.is_saved { "Saved" } else { "Save" }
       </button>
+      <button
+        class="small"
+        disabled={desk.pile.retryable_in(@scope).is_empty()}
+        on.click={desk.retry_in(@scope)}
+      >
+        <Icon name={icons.rotate_ccw}/>"Retry these"
+      </button>
       // Promoting every folder would change nothing.
       if not searching.current.is_everywhere() {
         <button

@@ -1,5 +1,5 @@
 import test_tabs { css, open_tab, role, wait }
-import ./steps { open_practice, run_out, step, text, weight }
+import ./steps { open_practice, run_out, search_in, step, text, weight }
 
 with test_tabs
 
@@ -142,4 +142,25 @@ test "a grouped sum is found by its start, and is quoted as written and marked w
     expect text(tab, ".results .found strong") == "No hits"
     expect text(tab, ".results .blind-spot").starts_with("3 known documents remain unread.")
   }
+}
+
+test "Retry these retries just the search's own failures, for as long as it can" {
+  tab = open_practice()
+  run_out(tab)
+  search_in(tab, "reef", "Lisbon file room")
+  expect text(tab, ".results .ready") == "Ready now. 2 failed, and 2 can be retried."
+  for _ in 0..2 {
+    tab.click("Retry these")
+    run_out(tab)
+  }
+
+  expect text(tab, ".results .ready") == "Ready now. 1 failed, and 0 can be retried."
+  expect tab.is_disabled("Retry these") and text(tab, ".hits .link") == "fax.tif"
+  tab.click(css("[role=tab]:nth-child(2)"))
+  expect tab.texts(css("tbody tr")) == [
+    "water-damaged.tif Lisbon file room Too smudged to read 3 of 3 Nothing left to try",
+    "private.zip Finance drive Locked with a password 1 of 3 Common passwords Retry",
+  ]
+  search_in(tab, "reef", "Chairman’s mail")
+  expect text(tab, ".results .ready") == "Ready now." and tab.is_disabled("Retry these")
 }

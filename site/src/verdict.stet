@@ -6,6 +6,7 @@ pub view Verdict(asked: Search, answer: Answer, children: view()) {
   live hidden = desk.outlook.hidden_in(desk.pile, asked.scope())
   live counts = answer.tally
   live ready = desk.readiness_of(asked.scope())
+  live retryable = desk.pile.retryable_in(asked.scope()).size
 
   <div class="verdict" class.empty-handed={answer.hits.is_empty()}>
     <p class="found">
@@ -21,7 +22,9 @@ pub view Verdict(asked: Search, answer: Answer, children: view()) {
       <span class="beyond" style.flex-grow={@hidden else 0}></span>
     </div>
     <p class="blind-spot">"{answer.blind_spot()}{beyond(@hidden, @counts.unopened)}"</p>
-    <p class="ready">{@ready.sentence(desk.shift.minute)}</p>
+    <p class="ready">
+      "{@ready.sentence(desk.shift.minute)}{failures(@counts.failed, @retryable)}"
+    </p>
   </div>
 }
 
@@ -33,4 +36,10 @@ fn beyond(hidden: Int?, unopened: Int) -> Text {
 
   if unopened == 0 { return "" }
   " {unopened.with_noun("unopened file", "unopened files")} may hold more."
+}
+
+// Ready isn't the same as read.
+fn failures(failed: Int, retryable: Int) -> Text {
+  if failed == 0 { return "" }
+  " {failed.with_commas()} failed, and {retryable.with_commas()} can be retried."
 }
