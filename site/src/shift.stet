@@ -1,8 +1,11 @@
-// One run through a trove: the pile, the workers, the clock, and how the totals have moved.
+// One run through a trove: the pile, the workers, the clock, the deadlines, and how the totals have
+// moved.
 import ./crew { Worker }
+import ./deadlines { Deadline }
 import ./folders { Folder, Priority }
 import ./forecast
 import ./pile { Pile }
+import ./search
 import ./trove { Stage, Trove }
 
 pub data Reading { minute: Int, searchable: Int, known: Int, expected: Int }
@@ -12,15 +15,28 @@ pub type Shift {
   pub readonly pile: Pile,
   pub workers: List<Worker>,
   pub readonly minute: Int = 0,
+  pub readonly deadlines: List<Deadline>,
   pub readonly history: List<Reading> = [],
 }
   // No document has had more minutes than the clock shows, however many copies it has.
   claim every id in 0..@pile.progress.size { @pile.minutes_given_to(id) <= @minute }
   // No minute has gone by without some work.
   claim 0 <= @minute <= @pile.minutes_given()
+  // A reporter has filed exactly when the clock has reached their deadline.
+  claim every deadline in @deadlines { (deadline.filed is none) == (@minute < deadline.due) }
+  // No deadline ever moves, and what has been filed never changes.
+  claim every method {
+    @deadlines.size == old @deadlines.size and every at, was in old @deadlines {
+      identical(@deadlines[at].reporter, was.reporter)
+        and @deadlines[at].due == was.due
+        and (was.filed is none or identical(@deadlines[at].filed, was.filed))
+    }
+  }
 
-pub fn Shift.new(take trove: Trove) -> Shift {
-  var shift = Shift { pile: Pile(trove), workers: crew.starting_crew() }
+pub fn Shift.new(take trove: Trove, take deadlines: List<Deadline> = []) -> Shift {
+  require deadlines.all(deadline => deadline.filed is none)
+
+  var shift = Shift { pile: Pile(trove), workers: crew.starting_crew(), deadlines }
   shift.history.push(shift.reading())
   shift
 }
@@ -70,14 +86,32 @@ pub fn Shift.advance(edit self, minutes: Int) {
   claim never uses Pile.work_on except [crew.work_a_minute]
   claim never uses Pile.retry
 
+  // However many minutes go by at once, reporters file only at the end of a single one.
+  claim never uses Deadline.file_if_due except [Shift.pass_a_minute]
+
   for _ in 0..minutes {
     if not @is_anyone_busy() { return }
-    crew.work_a_minute(edit @pile, @workers)
-    @minute += 1
+    @pass_a_minute()
 
     // The chart is stretched widest at the start, so that's when it needs every minute.
     if @minute < 30 or @minute % 5 == 0 { @history.push(@reading()) }
   }
+}
+
+fn Shift.pass_a_minute(edit self) {
+  proved require @is_anyone_busy()
+  claim @minute == old @minute + 1
+
+  // Whoever is due files just what their search says once the minute's work is done.
+  claim every deadline in @deadlines {
+    if deadline.due == @minute {
+      deadline.filed == some(search.answer(@pile, deadline.reporter.search))
+    }
+  }
+
+  crew.work_a_minute(edit @pile, @workers)
+  @minute += 1
+  for edit deadline in @deadlines { deadline.file_if_due(@pile, @minute) }
 }
 
 // The work comes to an end. However the editor steers and retries, the clock can't pass a time

@@ -1,5 +1,6 @@
 import ./helpers { id_of }
 import ./practice
+import ./deadlines
 
 test "the clock stops with the work, and a retry starts it again" {
   var shift = Shift(practice.trove())
@@ -13,7 +14,7 @@ test "the clock stops with the work, and a retry starts it again" {
 }
 
 test "a faster speed does just what single steps do" {
-  var at_once = Shift(practice.trove())
+  var at_once = Shift(practice.trove(), deadlines: deadlines.for_practice())
   at_once.set_priority(:panama_mail, :urgent)
   var stepped = copy at_once
   minutes = each(0, 2, 8, 40)
