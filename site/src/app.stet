@@ -11,12 +11,14 @@ import ./overview { Overview }
 import ./pipeline { Pipeline }
 import ./records { Records }
 import ./search_panel { SearchPanel }
+import ./standings { Standings }
 
 view Page() {
   <div class="console" on.keydown={help.press(event)}>
     <Masthead/>
     <main>
       <div class="summary"><Overview/><Growth/></div>
+      <Standings/>
       <SearchPanel/>
       <Pipeline/>
       <Records/>

@@ -1,5 +1,6 @@
 // The state of the console, and the controls that change it.
 import extra/sortable
+import ./deadlines
 import ./folders { Folder, Priority }
 import ./forecast
 import ./invent
@@ -41,7 +42,7 @@ pub fn readiness_of(scope: [Folder]) -> Readiness {
 }
 
 fn invented_shift(seed: Int) -> Shift {
-  var started = Shift(invent.trove(seed))
+  var started = Shift(invent.trove(seed), deadlines: deadlines.for_full_size())
   started.advance(head_start_minutes)
   started
 }
@@ -107,7 +108,7 @@ pub fn start_new_trove() {
 
 // The practice trove would be over in seconds, so it starts paused.
 pub fn start_practice() {
-  start(Shift(practice.trove()))
+  start(Shift(practice.trove(), deadlines: deadlines.for_practice()))
   @is_paused = true
 }
 

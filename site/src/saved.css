@@ -14,6 +14,8 @@ h3 button::after { content: ""; position: absolute; inset: 0 }
 
 .owner { display: flex; align-items: center; justify-content: space-between; margin-bottom: 5px; color: var(--muted-foreground); font-size: 0.82rem }
 .owner b { font-weight: 600 }
+.deadline { display: flex; align-items: center; gap: 4px; margin-top: 6px; color: var(--muted-foreground); font-size: 0.82rem }
+.deadline :global(.standing) { margin-left: auto }
 .remove { position: relative; margin: -4px }
 mark { padding: 0 5px; font-size: 0.75rem; font-weight: 600; white-space: nowrap }
 

@@ -1,9 +1,10 @@
 // The saved searches, each kept up to date with its hits and its blind spot.
 import icons { Icon }
+import ./deadlines { Deadline }
 import ./desk
-import ./reporters
 import ./search { Search }
 import ./searching
+import ./standings { DueAndStanding }
 import ./verdict { Verdict }
 
 pub view SavedSearches() {
@@ -29,15 +30,17 @@ pub view SavedSearches() {
         </button>
       </SavedSearch>
     }
-    for reporter in reporters.all {
-      <SavedSearch saved={reporter.search}>
+    for deadline in desk.shift.deadlines key deadline.reporter.name {
+      reporter = deadline.reporter
+      <SavedSearch saved={reporter.search} deadline={deadline}>
         <span><b>"{reporter.name}, {reporter.country}: "</b> <i>{reporter.question}</i></span>
       </SavedSearch>
     }
   </ul>
 }
 
-view SavedSearch(saved: Search, children: view()) {
+// Only a reporter's search has a deadline.
+view SavedSearch(saved: Search, deadline: Deadline? = none, children: view()) {
   live answer = search.answer(desk.pile, saved)
   live new_hits = searching.new_hits(saved, @answer)
 
@@ -55,6 +58,9 @@ view SavedSearch(saved: Search, children: view()) {
     <Verdict asked={saved} answer={@answer}>
       if @new_hits > 0 { <mark>"{@new_hits.with_commas()} new"</mark> }
     </Verdict>
+    if deadline is some(kept) {
+      <p class="deadline">"Deadline " <DueAndStanding deadline={kept}/></p>
+    }
   </li>
 }
 
