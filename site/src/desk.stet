@@ -92,14 +92,7 @@ pub fn balance_workers() {
   @shift.workers = staffing.balanced(@shift.workers, @outlook.minutes)
 }
 
-// Raises the folders that still have work in them, and leaves an urgent one as it is.
-pub fn promote_all(scope: [Folder]) {
-  for folder in promotable(scope) { set_priority(folder, :high) }
-}
-
-pub fn promotable(scope: [Folder]) -> List<Folder> {
-  scope.filter(folder => @pile.folder_priority(folder) == :normal and not @pile.is_complete(folder))
-}
+pub fn promote_all(scope: [Folder]) { @shift.promote_all(scope) }
 
 pub fn start_new_trove() {
   start(invented_shift(Random.below(1_000_000)))

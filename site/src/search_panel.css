@@ -4,6 +4,9 @@
 
 .results { outline: 0; display: grid; grid-template-columns: minmax(0, 1fr); gap: 10px; margin-top: 4px }
 .actions { display: flex; flex-wrap: wrap; gap: 6px }
+.promote { display: flex; align-items: start; gap: 10px }
+.promote button { flex: none }
+.price { font-size: 0.82rem; line-height: 1.35 }
 .hits { margin: 0; padding: 0; list-style: none }
 .hits li { position: relative; padding: 9px 0; border-top: 1px solid var(--rule) }
 .hits small { margin-left: 8px; color: var(--muted-foreground) }

@@ -6,6 +6,7 @@ import ./desk
 import ./document_view { DocumentLink }
 import ./folders { Folder }
 import ./marked { Marked }
+import ./promotion
 import ./saved { SavedSearches }
 import ./search { Answer }
 import ./searching
@@ -96,19 +97,26 @@ view Results(answer: Answer) {
       >
         <Icon name={icons.rotate_ccw}/>"Retry these"
       </button>
-      // Promoting every folder would change nothing.
-      if not searching.current.is_everywhere() {
-        <button
-          class="small"
-          disabled={desk.promotable(@scope).is_empty()}
-          on.click={desk.promote_all(@scope)}
-        >
-          <Icon name={icons.arrow_up}/>"Promote folders"
-        </button>
-      }
     </div>
+    // Promoting every folder would change nothing.
+    if not searching.current.is_everywhere() { <Promote scope={@scope}/> }
     <Hits key={searching.current.query} ids={answer.hits}/>
   </section>
+}
+
+view Promote(scope: List<Folder>) {
+  live is_enabled = not desk.shift.promotable(scope).is_empty()
+
+  <div class="promote">
+    <button class="small" disabled={not @is_enabled} on.click={desk.promote_all(scope)}>
+      <Icon name={icons.arrow_up}/>"Promote folders"
+    </button>
+    if @is_enabled {
+      <p class="price">
+        {promotion.price(desk.shift, desk.outlook, scope).sentences(desk.shift.minute)}
+      </p>
+    }
+  </div>
 }
 
 view Hits(ids: List<Size>) {

@@ -60,6 +60,15 @@ pub fn Shift.set_priority(edit self, folder: Folder, priority: Priority) {
   @pile.set_priority(folder, priority)
 }
 
+// Raises the folders that still have work in them, and leaves an urgent one as it is.
+pub fn Shift.promote_all(edit self, scope: [Folder]) {
+  for folder in @promotable(scope) { @set_priority(folder, :high) }
+}
+
+pub fn Shift.promotable(self, scope: [Folder]) -> List<Folder> {
+  scope.filter(folder => @pile.folder_priority(folder) == :normal and not @pile.is_complete(folder))
+}
+
 pub fn Shift.retry(edit self, id: Size) {
   claim @pile.progress
     == (old @pile.progress).with_item_at(id, (old @pile.progress[id]).after_retry())
