@@ -2,6 +2,7 @@
 import icons { Icon }
 import ./deadlines { Deadline }
 import ./desk
+import ./filing { Filing }
 import ./search { Search }
 import ./searching
 import ./standings { DueAndStanding }
@@ -60,6 +61,7 @@ view SavedSearch(saved: Search, deadline: Deadline? = none, children: view()) {
     </Verdict>
     if deadline is some(kept) {
       <p class="deadline">"Deadline " <DueAndStanding deadline={kept}/></p>
+      if kept.filed is some(filed) { <Filing reporter={kept.reporter} filed={filed} answer={@answer}/> }
     }
   </li>
 }

@@ -75,6 +75,13 @@ fn hits_among(pile: Pile, ids: [Size], wanted: [Text]) -> List<Size> {
   ids.filter(id => pile.status(id) == :searchable and words.matches(pile.trove.words[id], wanted))
 }
 
+// The hits that an earlier answer to the same search didn't have.
+pub fn Answer.hits_since(self, earlier: Answer) -> List<Size> {
+  claim every id: Size { result.has(id) == (@hits.has(id) and not earlier.hits.has(id)) }
+
+  @hits.filter(id => not earlier.hits.has(id))
+}
+
 pub fn Answer.headline(self) -> Text {
   claim if @hits.is_empty() {
     result == "No hits"

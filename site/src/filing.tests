@@ -1,0 +1,99 @@
+import test_tabs { BrowserTab, css, wait }
+import ./steps { open_paused, open_practice, run_out, step, text }
+
+with test_tabs
+
+// Part of the card at this place, counting from 1.
+fn card(tab: BrowserTab, place: Int, part: Str) -> Text {
+  text(tab, ".saved > li:nth-child({place}) {part}")
+}
+
+test "with no steering, only Katrin meets her deadline, and the filings are the same at any speed" {
+  set_time_limit(300s)
+  tab = open_paused()
+  tab.click(each("16×", "4×", "1×"))
+  wait(600s)
+  expect text(tab, ".finish") == "Nothing is waiting."
+  expect tab.texts(css(".standings .standing"))
+    == ["Deadline missed", "Deadline missed", "Deadline met", "Deadline missed", "Deadline missed"]
+  expect tab.texts(css(".filed")) == [
+    "Filed: 10 hits. 140 known documents remain unread in these folders, and 63 elsewhere.",
+    "Filed: No hits. 484 known documents remain unread in these folders, and 549 elsewhere.",
+    "Filed: 7 hits. 4 known documents remain unread in these folders, and 242 elsewhere.",
+    "Filed: No hits. 26 known documents remain unread in these folders, and 648 elsewhere.",
+    "Filed: No hits. 143 known documents remain unread.",
+  ]
+  expect [1, 2, 3].map(place => card(tab, place, ".since span"))
+    == ["2 hits have turned up since.", "5 hits have turned up since.", ""]
+  expect [1, 2, 3].map(place => card(tab, place, ".found strong"))
+    == ["12 hits", "5 hits", "7 hits"]
+
+  // Inês's list leaves out the ten that she had.
+  tab.click("List them for Inês")
+  expect tab.count(css(".later li")) == 2
+}
+
+test "a reporter with nothing to wait for still files at the deadline, and not before" {
+  tab = open_practice()
+  step(tab, 4)
+  expect tab.count(css(".filed")) == 0
+  step(tab, 5)
+  expect card(tab, 2, ".standing") == "Deadline met"
+  expect text(tab, ".filed")
+    == "Filed: No hits. 0 known documents remain unread in these folders, and 7 elsewhere."
+}
+
+// Leaves Lucía's search open.
+fn retry_for_lucia(minute: Int) -> BrowserTab {
+  tab = open_practice()
+  step(tab, minute)
+  tab.click("“Nightjar”")
+  tab.click("Retry these")
+  tab
+}
+
+test "a retry after 13 minutes gets Lucía her hit at the last minute" {
+  tab = retry_for_lucia(13)
+  expect text(tab, ".results .ready") == "Ready in about 7 min, at Mon 08:20."
+  expect text(tab, ".standings li:nth-child(4) .standing") == "On course"
+  expect text(tab, ".legend [data-tone=failed] dd, .legend [data-tone=open] dd") == "1 | 2"
+  tab.click("Saved searches")
+  run_out(tab)
+  expect card(tab, 4, ".standing") == "Deadline met"
+  expect card(tab, 4, ".filed b") == "Filed: 1 hit." and tab.count(css(".since")) == 0
+}
+
+test "a minute later she misses her deadline, and the hit turns up afterward" {
+  tab = retry_for_lucia(14)
+  expect text(tab, ".results .ready") == "Ready in about 7 min, at Mon 08:21."
+  expect text(tab, ".standings li:nth-child(4) .standing") == "Running late"
+  tab.click("Saved searches")
+
+  // The retry has reopened the Finance drive, which Inês searches too.
+  expect card(tab, 1, ".ready").starts_with("Ready in about 7 min")
+  expect card(tab, 1, ".standing") == "Deadline met"
+  run_out(tab)
+  expect [1, 4].map(place => card(tab, place, ".standing")) == ["Deadline met", "Deadline missed"]
+  expect card(tab, 4, ".filed")
+    == "Filed: No hits. 2 known documents remain unread in these folders, and 2 elsewhere."
+  expect card(tab, 4, ".found strong") == "1 hit"
+  expect text(tab, ".since span") == "1 hit has turned up since." and text(tab, ".later") == ""
+  tab.click("List them for Lucía")
+  expect text(tab, ".later .link") == "memo.pdf"
+  tab.click("memo.pdf")
+  expect text(tab, ".document h2") == "memo.pdf"
+}
+
+test "Start over and a reload each clear the filings" {
+  tab = open_practice()
+  run_out(tab)
+  expect tab.count(css(".filed")) == 3
+  if each(false, true) {
+    tab.reload()
+  } else {
+    tab.click("Start over")
+    tab.click("With a tiny practice trove")
+  }
+
+  expect tab.count(css(".filed")) == 0 and not text(tab, ".standing").contains("Deadline")
+}
