@@ -63,3 +63,6 @@ pub fn Deadline.standing(self, ready: Readiness, minute: Int) -> Standing {
 }
 
 pub fn Deadline.is_missed(self) -> Bool { @filed is some(given) and not given.tally.is_settled() }
+
+// A deadline that's still to come counts as met, since the work has ended before it.
+pub fn met_at_the_end(all: [Deadline]) -> Size { all.count(deadline => not deadline.is_missed()) }

@@ -1,4 +1,5 @@
 // What's said once every folder is complete.
+import ./deadlines
 import ./desk
 import ./hindsight
 import ./reporters { Reporter }
@@ -7,11 +8,15 @@ import ./shift { duration_text }
 pub view Ending() {
   var is_revealed = false
   live failed = desk.totals.failed.with_noun("file is", "files are")
+  live met = deadlines.met_at_the_end(desk.shift.deadlines)
 
   <section class="ending" aria-label="The end">
     <header>
       <hgroup>
         <h2>"Every folder is complete, after {duration_text(desk.shift.minute)}."</h2>
+        <p class="met">
+          "{@met} of {desk.shift.deadlines.size} deadlines {if @met == 1 { "was" } else { "were" }} met."
+        </p>
         if desk.retryable.is_empty() {
           <p>"{@failed} beyond repair. A real newsroom would never learn what was lost."</p>
         } else {

@@ -1,5 +1,5 @@
 import test_tabs { css, open_tab, wait }
-import ./steps { open_practice, run_out, text }
+import ./steps { open_paused, open_practice, run_out, text }
 
 with test_tabs
 
@@ -47,4 +47,29 @@ test "the full-size trove can be played to its end" {
   beyond_repair = text(tab, ".legend [data-tone=failed] dd")
   expect text(tab, ".saved li:last-child .blind-spot")
     .starts_with("{beyond_repair} known documents remain unread.")
+}
+
+test "with some steering all five deadlines are met, counting two that never come" {
+  set_time_limit(180s)
+  tab = open_paused()
+  tab.click("Balance workers")
+  for query in ["“sludge reef”", "“Nightjar”"] {
+    tab.click(query)
+    tab.click("Promote folders")
+    tab.click("Saved searches")
+  }
+
+  times = ["Tue 00:12", "Mon 16:46", "Mon 20:02", "Mon 16:49", "Tue 00:12"]
+  for at, time in times {
+    expect tab.texts(css(".saved .ready"))[at].contains(", at {time}.")
+  }
+
+  expect text(tab, ".standings .standing")
+    == "Running late | On course | On course | On course | On course"
+  tab.click("16×")
+  wait(40s)
+  expect text(tab, ".clock, .ending .met") == "Mon 23:03 | 5 of 5 deadlines were met."
+  expect text(tab, ".standings .standing")
+    == "On course | Deadline met | Deadline met | Deadline met | On course"
+  expect tab.count(css(".filed")) == 3
 }

@@ -13,7 +13,7 @@ test "with no steering, only Katrin meets her deadline, and the filings are the 
   tab = open_paused()
   tab.click(each("16×", "4×", "1×"))
   wait(600s)
-  expect text(tab, ".finish") == "Nothing is waiting."
+  expect text(tab, ".ending .met") == "1 of 5 deadlines was met."
   expect tab.texts(css(".standings .standing"))
     == ["Deadline missed", "Deadline missed", "Deadline met", "Deadline missed", "Deadline missed"]
   expect tab.texts(css(".filed")) == [
@@ -76,6 +76,7 @@ test "a minute later she misses her deadline, and the hit turns up afterward" {
   expect [1, 4].map(place => card(tab, place, ".standing")) == ["Deadline met", "Deadline missed"]
   expect card(tab, 4, ".filed")
     == "Filed: No hits. 2 known documents remain unread in these folders, and 2 elsewhere."
+  expect text(tab, ".ending .met") == "4 of 5 deadlines were met."
   expect card(tab, 4, ".found strong") == "1 hit"
   expect text(tab, ".since span") == "1 hit has turned up since." and text(tab, ".later") == ""
   tab.click("List them for Lucía")
