@@ -3,6 +3,7 @@ import ./pile { Pile }
 import ./readiness { Readiness }
 import ./reporters { Due, Reporter }
 import ./search { Answer }
+import ./tally
 
 pub type Deadline {
   pub readonly reporter: Reporter,
@@ -32,6 +33,11 @@ pub fn Deadline.file_if_due(edit self, pile: Pile, minute: Int) {
     identical(@filed, old @filed)
   }
 
+  claim if minute == @due {
+    @is_missed() == not every folder in @reporter.search.scope() { pile.is_complete(folder) }
+  }
+
+  proof tally.settled_counts_mean_complete_folders(pile, @reporter.search.scope())
   if minute == @due { @filed = search.answer(pile, @reporter.search) }
 }
 

@@ -293,7 +293,10 @@ pub fn Pile.failures(self) -> List<Size> {
 
 // The failed documents in these folders that have a try left, each once.
 pub fn Pile.retryable_in(self, scope: [Folder]) -> List<Size> {
-  claim every id: Size { result.has(id) == (@is_known_in(id, scope) and @progress[id].can_retry()) }
+  claim every id: Size {
+    result.has(id) == (@is_known_in(id, scope) and @progress[id].can_retry())
+  }
+
   claim result.all_distinct(id => id)
 
   @known_in(scope).filter(id => @progress[id].can_retry())

@@ -25,6 +25,8 @@ pub fn of(pile: Pile, workers: [Worker], outlook: Forecast, scope: [Folder]) -> 
   line_work = outlook.workload_of(pile, line_through(pile, own))
   var wait = 0
   for stage in Stage.all {
+    invariant wait >= 0
+
     minutes = line_work.minutes_at(stage)
     if not own_work.has_work_at(stage) or minutes == 0 { continue }
     hands = headcount(workers, stage)
@@ -32,7 +34,14 @@ pub fn of(pile: Pile, workers: [Worker], outlook: Forecast, scope: [Folder]) -> 
     wait = max(wait, minutes.ceil_div(hands))
   }
 
-  for id in own { wait = max(wait, staffing.minutes_to_go(pile, id)) }
+  for done, id in own {
+    invariant wait >= 0
+    invariant every earlier in own[..done] { wait >= staffing.minutes_to_go(pile, earlier) }
+
+    wait = max(wait, staffing.minutes_to_go(pile, id))
+  }
+
+  prove every id in pile.known_in(scope) { own.has(id) or staffing.minutes_to_go(pile, id) == 0 }
   if line_work.is_too_low { :at_least(wait) } else { :about(wait) }
 }
 

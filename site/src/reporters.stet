@@ -4,7 +4,14 @@ import ./search { Search }
 // The minutes from the start of the work, on Monday at 08:00, to a deadline.
 pub type Due = Int where it > 0
 
-pub data Reporter { key name: Text, country: Text, question: Text, due: Due, due_in_practice: Due, search: Search }
+pub data Reporter {
+  key name: Text,
+  country: Text,
+  question: Text,
+  due: Due,
+  due_in_practice: Due,
+  search: Search,
+}
 
 pub const all: List<Reporter> = [
   Reporter {

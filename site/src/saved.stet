@@ -61,7 +61,9 @@ view SavedSearch(saved: Search, deadline: Deadline? = none, children: view()) {
     </Verdict>
     if deadline is some(kept) {
       <p class="deadline">"Deadline " <DueAndStanding deadline={kept}/></p>
-      if kept.filed is some(filed) { <Filing reporter={kept.reporter} filed={filed} answer={@answer}/> }
+      if kept.filed is some(filed) {
+        <Filing reporter={kept.reporter} filed={filed} answer={@answer}/>
+      }
     }
   </li>
 }

@@ -77,7 +77,9 @@ fn hits_among(pile: Pile, ids: [Size], wanted: [Text]) -> List<Size> {
 
 // The hits that an earlier answer to the same search didn't have.
 pub fn Answer.hits_since(self, earlier: Answer) -> List<Size> {
-  claim every id: Size { result.has(id) == (@hits.has(id) and not earlier.hits.has(id)) }
+  claim every id: Size {
+    result.has(id) == (@hits.has(id) and not earlier.hits.has(id))
+  }
 
   @hits.filter(id => not earlier.hits.has(id))
 }

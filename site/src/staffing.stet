@@ -53,9 +53,7 @@ pub fn time_to_finish(pile: Pile, workers: [Worker], minutes: [Int]) -> Int? {
   }
 
   var time = try time_at(slowest(pile, workers, minutes), pile, workers, minutes)
-  for id in pile.known() {
-    time = max(time, minutes_to_go(pile, id))
-  }
+  for id in pile.known() { time = max(time, minutes_to_go(pile, id)) }
 
   time
 }

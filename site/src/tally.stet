@@ -73,6 +73,23 @@ pub proof fn settled_totals_mean_every_folder_is_complete(pile: Pile) {
   }
 }
 
+// The same goes for the counts of any folders, such as a search's.
+pub proof fn settled_counts_mean_complete_folders(pile: Pile, scope: [Folder]) {
+  claim if of(pile, pile.known_in(scope)) returns counts {
+    counts.is_settled() == every folder in scope { pile.is_complete(folder) }
+  }
+
+  prove every at, location in pile.trove.locations {
+    if pile.is_found[at] and scope.has(location.folder) {
+      pile.is_known_in(location.document, scope) and pile.known_in(scope).has(location.document)
+    }
+  }
+
+  if pile.known_in(scope).first_where(id => not pile.status(id).is_settled()) is some(id) {
+    prove pile.is_known_in(id, scope)
+  }
+}
+
 // Rounds down, so that 100% is never shown while something is missing.
 pub fn percent(part: Size, whole: Int) -> Int {
   claim if whole > 0 and part < whole { result < 100 }
