@@ -5,6 +5,7 @@ import ./folders { Priority }
 import ./forecast
 import ./helpers { practice_pile, settle }
 import ./invent
+import ./reporters
 import ./shift { Shift }
 import ./trove { Document, Trove }
 
@@ -185,4 +186,32 @@ test "that holds all through a full-size run, with promotions and retries" {
   }
 
   expect ready(run.pile, run.workers, Folder.all) == :now
+}
+
+// The promised wait and the real one for each reporter who has folders of their own, from a trove's
+// opening minute. If `is_promoted`, each is for a run in which just their folders were promoted.
+fn promised_and_real(seed: Int, is_promoted: Bool) -> List<(Int, Int)> {
+  var opening = Shift(invent.trove(seed))
+  opening.advance(130)
+  reporters.all.filter(it => not it.search.is_everywhere()).map(reporter => {
+    scope = reporter.search.scope()
+    var run = copy opening
+    if is_promoted { run.promote_all(scope) }
+    promised = ready(run.pile, run.workers, scope).wait() else panic("every stage has a worker")
+    var pile = copy run.pile, real = 0
+    while pile.known_in(scope).any(id => not pile.status(id).is_settled()) {
+      crew.work_a_minute(edit pile, run.workers)
+      real += 1
+    }
+
+    (promised, real)
+  })
+}
+
+// README.md has the same measurement over troves 1 to 100. Lucía's locked zip file is nearly last
+// in line, so her time counts the whole pile's scans, though her own are read much sooner.
+test "the first trove's ready times are within a fifth of the real ones, but for Lucía's" {
+  set_time_limit(120s)
+  expect promised_and_real(1, false) == [(1122, 1025), (1117, 1029), (709, 662), (1122, 606)]
+  expect promised_and_real(1, true) == [(599, 575), (357, 322), (132, 155), (194, 203)]
 }
