@@ -14,9 +14,6 @@ pub view Ending() {
     <header>
       <hgroup>
         <h2>"Every folder is complete, after {duration_text(desk.shift.minute)}."</h2>
-        <p class="met">
-          "{@met} of {desk.shift.deadlines.size} deadlines {if @met == 1 { "was" } else { "were" }} met."
-        </p>
         if desk.retryable.is_empty() {
           <p>"{@failed} beyond repair. A real newsroom would never learn what was lost."</p>
         } else {
@@ -33,6 +30,9 @@ pub view Ending() {
         </button>
       }
     </header>
+    <div class="met">
+      "{@met} of {desk.shift.deadlines.size} deadlines {if @met == 1 { "was" } else { "were" }} met."
+    </div>
     if @is_revealed {
       <ul>
         for reporter in reporters.all { <Missed reporter={reporter}/> }

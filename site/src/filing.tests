@@ -30,7 +30,12 @@ test "with no steering, only Katrin meets her deadline, and the filings are the 
 
   // Inês's list leaves out the ten that she had.
   tab.click("List them for Inês")
-  expect tab.count(css(".later li")) == 2
+  expect text(tab, ".later .link") == "scan-2024-324.tif | scan-2012-497.tif"
+
+  // The practice trove has no documents with those ids.
+  tab.click("Start over")
+  tab.click("With a tiny practice trove")
+  expect tab.count(css(".filing")) == 0 and tab.count(css(".saved .ready")) == 5
 }
 
 test "a reporter with nothing to wait for still files at the deadline, and not before" {
