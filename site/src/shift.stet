@@ -99,6 +99,10 @@ pub fn Shift.advance(edit self, minutes: Int) {
   claim never uses Deadline.file_if_due except [Shift.pass_a_minute]
 
   for _ in 0..minutes {
+    invariant every id in 0..@pile.progress.size {
+      0 <= @pile.minutes_given_to(id) - (old @pile).minutes_given_to(id) <= @minute - old @minute
+    }
+
     if not @is_anyone_busy() { return }
     @pass_a_minute()
 
@@ -110,6 +114,10 @@ pub fn Shift.advance(edit self, minutes: Int) {
 fn Shift.pass_a_minute(edit self) {
   proved require @is_anyone_busy()
   claim @minute == old @minute + 1
+  claim identical(@workers, old @workers) and identical(@pile.trove, old @pile.trove)
+  claim every id in 0..@pile.progress.size {
+    0 <= @pile.minutes_given_to(id) - (old @pile).minutes_given_to(id) <= 1
+  }
 
   // Whoever is due files just what their search says once the minute's work is done.
   claim every deadline in @deadlines {
