@@ -156,7 +156,8 @@ fn take_samples(pile: Pile, copies: [Location]) -> Samples {
   samples
 }
 
-// A file that failed to open is left out, since it will yield nothing unless it's retried.
+// A file that failed to open, or was skipped unopened, is left out, since it will yield nothing
+// unless it's retried or put back.
 fn Sample.count(edit self, status: Status) {
   if status.is_opened() { @opened += 1 }
   if status == :waiting(:open) { @unopened += 1 }

@@ -24,7 +24,14 @@ data File {
   shelves: [Shelf?; 2],
 }
 
-type Step = work(u8) | promote(Shelf, Priority) | retry(u8) | move(u8, Stage)
+type Step =
+  | work(u8)
+  | promote(Shelf, Priority)
+  | retry(u8)
+  | skip(u8)
+  | put_back(u8)
+  | move(u8, Stage)
+
 type Files = List<File> where 1 <= it.size <= 7
 type Steps = List<Step> where it.size <= 20
 
@@ -39,6 +46,7 @@ data Model {
   jobs: List<Job> = [],
   loose: List<(Size, Folder)> = [],
   priorities: Map<Folder, Priority> = Map(),
+  skipped: Set<Int> = Set(),
 }
 
 fn build(files: [File]) -> (Shift, Model) {
@@ -80,6 +88,7 @@ fn build(files: [File]) -> (Shift, Model) {
 
 fn Model.status(self, id: Size) -> Status {
   (stage, _) = @jobs[id].route.first() else return :searchable
+  if @skipped.has(id) { return :skipped(stage) }
   if @jobs[id].is_failed { :failed(stage) } else { :waiting(stage) }
 }
 
@@ -141,6 +150,12 @@ fn Model.retry(edit self, id: Size) {
   if @jobs[id].failures < 3 { @jobs[id].is_failed = false }
 }
 
+fn Model.skip(edit self, id: Size) {
+  if @status(id) is :waiting(_) { _ = @skipped.add(id) }
+}
+
+fn Model.put_back(edit self, id: Size) { _ = @skipped.swap_remove(id) }
+
 fn expect_agreement(shift: Shift, model: Model) {
   (pile, copies) = (shift.pile, model.copies())
   for id in 0..model.jobs.size {
@@ -156,7 +171,7 @@ fn expect_agreement(shift: Shift, model: Model) {
   unread = ids_of(copies).count(id => model.status(id) != :searchable)
   for folder in shelves {
     here = ids_of(copies.filter(it => it.folder == folder))
-    expect pile.is_complete(folder) == here.all(id => model.status(id) is not :waiting(_))
+    expect pile.is_complete(folder) == here.all(id => model.status(id) is :searchable | :failed(_))
 
     // "reef" begins "reefs" too, and "recif" is only in the French.
     really_here = ids_of(model.copies(sees_all: true).filter(it => it.folder == folder))
@@ -193,10 +208,23 @@ test "a shift agrees with a plain model, step by step and at its end" (files: Fi
         shift.retry(Int(pick) % files.size)
         model.retry(Int(pick) % files.size)
       }
+      :skip(pick) => {
+        shift.skip(Int(pick) % files.size)
+        model.skip(Int(pick) % files.size)
+      }
+      :put_back(pick) => {
+        shift.put_back(Int(pick) % files.size)
+        model.put_back(Int(pick) % files.size)
+      }
       :move(pick, stage) => shift.workers[pick % 4].stage = stage
     }
 
     expect_agreement(shift, model)
+  }
+
+  for id in 0..files.size {
+    shift.put_back(id)
+    model.put_back(id)
   }
 
   shift.workers = crew.starting_crew()

@@ -323,6 +323,30 @@ pub fn Pile.retry(edit self, id: Size) {
   @progress[id] = @progress[id].after_retry()
 }
 
+pub fn Pile.skip(edit self, id: Size) {
+  claim @progress == (old @progress).with_item_at(id, (old @progress[id]).after_skip())
+  claim identical(self, Pile { ..old self, progress: @progress })
+  claim every other in 0..@progress.size {
+    @minutes_given_to(other) == (old self).minutes_given_to(other)
+  }
+
+  claim @minutes_given() == (old self).minutes_given()
+
+  @progress[id] = @progress[id].after_skip()
+}
+
+pub fn Pile.put_back(edit self, id: Size) {
+  claim @progress == (old @progress).with_item_at(id, (old @progress[id]).after_put_back())
+  claim identical(self, Pile { ..old self, progress: @progress })
+  claim every other in 0..@progress.size {
+    @minutes_given_to(other) == (old self).minutes_given_to(other)
+  }
+
+  claim @minutes_given() == (old self).minutes_given()
+
+  @progress[id] = @progress[id].after_put_back()
+}
+
 pub fn Pile.is_complete(self, folder: Folder) -> Bool {
   claim result == every at, location in @trove.locations {
     if location.folder == folder and @is_found[at] { @status(location.document).is_settled() }

@@ -1,14 +1,17 @@
-// How far one document has come, and what a minute of work or a retry does to it.
+// How far one document has come, and what a minute of work, a retry or a skip does to it.
 import ./trove { Document, Stage }
 
 // After this many failures there's no other method to try, and a file stays listed as failed.
 pub const max_tries = 3
 
-pub type Status = waiting(Stage) | failed(Stage) | searchable
+pub type Status = waiting(Stage) | failed(Stage) | skipped(Stage) | searchable
 
 // Whether the files directly inside the document have come to light.
-pub fn Status.is_opened(self) -> Bool { self is not (:waiting(:open) | :failed(:open)) }
+pub fn Status.is_opened(self) -> Bool {
+  self is not (:waiting(:open) | :failed(:open) | :skipped(:open))
+}
 
+// A skipped file is neither finished nor failed, so it keeps its folders from being complete.
 pub fn Status.is_settled(self) -> Bool { self is :searchable | :failed(_) }
 
 // The name of the status's color in the style sheet.
@@ -16,6 +19,7 @@ pub fn Status.tone(self) -> Text {
   match self {
     :waiting(stage) => stage.name
     :failed(_) => "failed"
+    :skipped(_) => "skipped"
     :searchable => "searchable"
   }
 }
@@ -23,7 +27,7 @@ pub fn Status.tone(self) -> Text {
 // How many stages are behind the document.
 pub fn Status.step(self) -> Int {
   match self {
-    :waiting(stage) | :failed(stage) => stage.step
+    :waiting(stage) | :failed(stage) | :skipped(stage) => stage.step
     :searchable => 4
   }
 }
@@ -38,7 +42,7 @@ pub type Progress {
   claim @minutes_spent >= 0 and @failures >= 0
   // A file gets three tries at most, counting one that's under way.
   claim match @status {
-    :waiting(_) => @failures < 3
+    :waiting(_) | :skipped(_) => @failures < 3
     :failed(_) => 1 <= @failures <= 3 and @minutes_spent == 0
     :searchable => @failures == 0 and @minutes_spent == 0
   }
@@ -82,11 +86,11 @@ pub spec fn minutes_needed(document: Document) -> Int {
   minutes_before(document, 4)
 }
 
-// All the work that the document has had so far, as the claims of `start`, `after_a_minute` and
-// `after_retry` show.
+// All the work that the document has had so far, as the claims of `start` and of each
+// `after_` function show.
 pub spec fn Progress.minutes_given(self, document: Document) -> Int {
   minutes_before(document, @status.step()) + match @status {
-    :waiting(stage) | :failed(stage) =>
+    :waiting(stage) | :failed(stage) | :skipped(stage) =>
       minutes_for_tries(document, stage, @failures) + @minutes_spent
     :searchable => 0
   }
@@ -95,7 +99,7 @@ pub spec fn Progress.minutes_given(self, document: Document) -> Int {
 // Whether this document could have come to be here.
 pub spec fn Progress.fits(self, document: Document) -> Bool {
   match @status {
-    :waiting(stage) => @failures <= failures_at(document, stage)
+    :waiting(stage) | :skipped(stage) => @failures <= failures_at(document, stage)
       and minutes_for_tries(document, stage, @failures) + @minutes_spent
         < minutes_for_tries(document, stage, @failures + 1)
     :failed(stage) => @failures <= failures_at(document, stage) and document.minutes_at(stage) > 0
@@ -107,7 +111,7 @@ pub spec fn Progress.fits(self, document: Document) -> Bool {
 pub proof fn work_adds_up(progress: Progress, document: Document) {
   require progress.fits(document)
   claim 0 <= progress.minutes_given(document) <= minutes_needed(document)
-  claim if progress.status is :waiting(_) {
+  claim if progress.status is :waiting(_) | :skipped(_) {
     progress.minutes_given(document) < minutes_needed(document)
   }
 
@@ -131,7 +135,7 @@ fn first_needed(document: Document, from_step: Int) -> Status {
 
   claim match result {
     :waiting(stage) => document.minutes_at(stage) > 0
-    :failed(_) => false
+    :failed(_) | :skipped(_) => false
     :searchable => true
   }
 
@@ -163,6 +167,7 @@ pub fn Progress.after_a_minute(self, document: Document) -> Progress {
   }
 
   claim if @status is not :waiting(_) { result == self }
+  claim (result.status is :skipped(_)) == (@status is :skipped(_))
   claim if @fits(document) { result.fits(document) }
   claim if @fits(document) and @status is :waiting(_) {
     result.minutes_given(document) == @minutes_given(document) + 1
@@ -206,4 +211,21 @@ pub fn Progress.after_retry(self) -> Progress {
     :failed(stage) if @can_retry() => Progress { ..self, status: :waiting(stage) }
     else => self
   }
+}
+
+// Only a waiting file can be skipped. It keeps its stage, its minutes and its tries.
+pub fn Progress.after_skip(self) -> Progress {
+  claim result.status == if @status is :waiting(stage) { Status.skipped(stage) } else { @status }
+  claim result.minutes_spent == @minutes_spent and result.failures == @failures
+
+  :waiting(stage) = @status else return self
+  Progress { ..self, status: :skipped(stage) }
+}
+
+pub fn Progress.after_put_back(self) -> Progress {
+  claim result.status == if @status is :skipped(stage) { Status.waiting(stage) } else { @status }
+  claim result.minutes_spent == @minutes_spent and result.failures == @failures
+
+  :skipped(stage) = @status else return self
+  Progress { ..self, status: :waiting(stage) }
 }

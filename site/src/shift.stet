@@ -22,6 +22,12 @@ pub type Shift {
   claim every id in 0..@pile.progress.size { @pile.minutes_given_to(id) <= @minute }
   // No minute has gone by without some work.
   claim 0 <= @minute <= @pile.minutes_given()
+  // A skipped file gets no work, and uses up no try.
+  claim every method {
+    every id, was in old @pile.progress {
+      if was.status is :skipped(_) { @pile.progress[id].after_skip() == was }
+    }
+  }
   // A reporter has filed exactly when the clock has reached their deadline.
   claim every deadline in @deadlines { (deadline.filed is none) == (@minute < deadline.due) }
   // No deadline ever moves, and what has been filed never changes.
@@ -62,6 +68,8 @@ pub fn Shift.set_priority(edit self, folder: Folder, priority: Priority) {
 
 // Raises the folders that still have work in them, and leaves an urgent one as it is.
 pub fn Shift.promote_all(edit self, scope: [Folder]) {
+  claim identical(@pile.progress, old @pile.progress)
+
   for folder in @promotable(scope) { @set_priority(folder, :high) }
 }
 
@@ -76,6 +84,20 @@ pub fn Shift.retry(edit self, id: Size) {
   @pile.retry(id)
 }
 
+pub fn Shift.skip(edit self, id: Size) {
+  claim @pile.progress
+    == (old @pile.progress).with_item_at(id, (old @pile.progress[id]).after_skip())
+
+  @pile.skip(id)
+}
+
+pub fn Shift.put_back(edit self, id: Size) {
+  claim @pile.progress
+    == (old @pile.progress).with_item_at(id, (old @pile.progress[id]).after_put_back())
+
+  @pile.put_back(id)
+}
+
 // The clock stands still while nobody has anything to do.
 pub fn Shift.advance(edit self, minutes: Int) {
   claim 0 <= @minute - old @minute <= max(minutes, 0)
@@ -88,6 +110,11 @@ pub fn Shift.advance(edit self, minutes: Int) {
 
   claim every id in 0..@pile.progress.size {
     0 <= @pile.minutes_given_to(id) - (old @pile).minutes_given_to(id) <= @minute - old @minute
+  }
+
+  // Time never skips a file, and never brings one back.
+  claim every id, was in old @pile.progress {
+    (@pile.status(id) is :skipped(_)) == (was.status is :skipped(_))
   }
 
   // Each of those minutes is one of the crew's own, so the claims about the queues hold for it.

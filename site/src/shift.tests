@@ -22,3 +22,37 @@ test "a faster speed does just what single steps do" {
   for _ in 0..minutes { stepped.advance(1) }
   expect at_once == stepped
 }
+
+test "a skipped file gets no work, whatever else is done, until it's put back" {
+  var shift = Shift(practice.trove())
+  contract = id_of(shift.pile, "contrato.tif")
+  shift.advance(3)
+  shift.skip(contract)
+
+  // A second copy turns up in an urgent folder.
+  shift.set_priority(:panama_mail, :urgent)
+  shift.retry(contract)
+  shift.advance(1000)
+  expect shift.pile.priorities()[contract] == :urgent and not shift.is_anyone_busy()
+  expect shift.pile.status(contract) == :skipped(:scan)
+  expect Folder.all.filter(it => not shift.pile.is_complete(it)) == [:lisbon_files, :panama_mail]
+
+  // It had had 3 of its 4 minutes of reading.
+  shift.put_back(contract)
+  shift.advance(1)
+  expect shift.pile.status(contract) == :waiting(:translate)
+}
+
+test "skipping a file and putting it straight back changes nothing" {
+  var shift = Shift(practice.trove(), deadlines: deadlines.for_practice())
+  shift.advance(3)
+  shift.retry(id_of(shift.pile, "private.zip"))
+  shift.advance(each(0..12))
+  for id in shift.pile.known() {
+    var changed = copy shift
+    changed.skip(id)
+    expect (changed == shift) == shift.pile.status(id).is_settled()
+    changed.put_back(id)
+    expect changed == shift
+  }
+}

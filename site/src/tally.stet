@@ -6,6 +6,7 @@ import ./trove { Stage }
 pub data Tally {
   searchable: Size,
   failed: Size,
+  skipped: Size,
   // By stage, in order.
   waiting: List<Size>,
   // The unread files that may hold others, which no count of known documents can include.
@@ -18,21 +19,23 @@ pub fn of(pile: Pile, ids: [Size]) -> Tally {
   claim result.unread == ids.count(id => pile.status(id) != :searchable)
   claim result.known() == ids.size
   claim result.failed == ids.count(id => pile.status(id) is :failed(_))
-  claim result.unopened == ids.count(id => pile.status(id) is :waiting(:open) | :failed(:open))
+  claim result.skipped == ids.count(id => pile.status(id) is :skipped(_))
+  claim result.unopened == ids.count(id => pile.status(id) is :waiting(:open) | :failed(:open) | :skipped(:open))
   claim every stage: Stage {
     result.waiting[stage.step] == ids.count(id => pile.status(id) == :waiting(stage))
   }
 
   claim result.is_settled() == ids.all(id => pile.status(id).is_settled())
 
-  // Every unread document shows somewhere, as failed or as waiting at a stage.
-  claim result.unread == result.failed + result.waiting.sum()
+  // Every unread document shows somewhere, as failed, as skipped or as waiting at a stage.
+  claim result.unread == result.failed + result.skipped + result.waiting.sum()
 
   searchable = ids.count(id => pile.status(id) == :searchable)
   proof each_document_is_counted_once(pile, ids)
   Tally {
     searchable,
     failed: ids.count(id => pile.status(id) is :failed(_)),
+    skipped: ids.count(id => pile.status(id) is :skipped(_)),
     waiting: Stage.all.map(stage => ids.count(id => pile.status(id) == :waiting(stage))),
     unopened: ids.count(id => not pile.status(id).is_opened()),
     unread: ids.size - searchable,
@@ -44,6 +47,7 @@ proof fn each_document_is_counted_once(pile: Pile, ids: [Size]) {
     ids.size
       == ids.count(id => pile.status(id) == :searchable)
         + ids.count(id => pile.status(id) is :failed(_))
+        + ids.count(id => pile.status(id) is :skipped(_))
         + Stage.all.sum(stage => ids.count(id => pile.status(id) == :waiting(stage)))
   }
 
@@ -52,7 +56,7 @@ proof fn each_document_is_counted_once(pile: Pile, ids: [Size]) {
 
 pub fn Tally.known(self) -> Int { @searchable + @unread }
 
-// Whether nothing is waiting at any stage.
+// Whether every document is searchable or has failed.
 pub fn Tally.is_settled(self) -> Bool { @unread == @failed }
 
 // The page says "Every folder is complete" by the totals, and that agrees with each folder's own

@@ -12,7 +12,7 @@ fn tone_of(id: Size) -> Text {
   if searching.answer is none { return status.tone() }
   match status {
     :searchable => if searching.hits.has(id) { "hit" } else { "miss" }
-    :waiting(_) => "unread"
+    :waiting(_) | :skipped(_) => "unread"
     :failed(_) => "failed"
   }
 }

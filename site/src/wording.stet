@@ -33,6 +33,7 @@ pub fn status_text(status: Status) -> Text {
   match status {
     :waiting(stage) => stage.waiting
     :failed(stage) => problem_at(stage)
+    :skipped(_) => "Skipped"
     :searchable => "Searchable"
   }
 }
