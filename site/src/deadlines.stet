@@ -33,11 +33,12 @@ pub fn Deadline.file_if_due(edit self, pile: Pile, minute: Int) {
     identical(@filed, old @filed)
   }
 
+  // No reporter waits for a skipped file.
   claim if minute == @due {
-    @is_missed() == not every folder in @reporter.search.scope() { pile.is_complete(folder) }
+    @is_missed() == any folder in @reporter.search.scope() { pile.has_work_in(folder) }
   }
 
-  proof tally.settled_counts_mean_complete_folders(pile, @reporter.search.scope())
+  proof tally.nothing_to_go_means_no_work(pile, @reporter.search.scope())
   if minute == @due { @filed = search.answer(pile, @reporter.search) }
 }
 
@@ -52,9 +53,9 @@ pub table Standing | label: Str {
 // `ready` is what the reporter's search says at that minute.
 pub fn Deadline.standing(self, ready: Readiness, minute: Int) -> Standing {
   claim result == match (@filed, ready) {
-    (some(given), _) => if given.tally.is_settled() { Standing.met } else { :missed }
+    (some(given), _) => if given.tally.to_go() > 0 { Standing.missed } else { :met }
     (none, :unstaffed(_)) => :late
-    (none, :now) => if minute > @due { :late } else { :on_course }
+    (none, :now | :only_skipped(_)) => if minute > @due { :late } else { :on_course }
     (none, :about(wait)) => if minute + wait > @due { :late } else { :on_course }
     (none, :at_least(wait)) => if minute + wait > @due { :late } else { :too_soon }
   }
@@ -68,7 +69,7 @@ pub fn Deadline.standing(self, ready: Readiness, minute: Int) -> Standing {
   if ready is :at_least(_) { :too_soon } else { :on_course }
 }
 
-pub fn Deadline.is_missed(self) -> Bool { @filed is some(given) and not given.tally.is_settled() }
+pub fn Deadline.is_missed(self) -> Bool { @filed is some(given) and given.tally.to_go() > 0 }
 
 // A deadline that's still to come counts as met, since the work has ended before it.
 pub fn met_at_the_end(all: [Deadline]) -> Size { all.count(deadline => not deadline.is_missed()) }

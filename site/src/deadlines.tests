@@ -1,4 +1,5 @@
 import ./folders { Folder, Priority }
+import ./helpers { id_of }
 import ./practice
 import ./shift { Shift, clock_text }
 import ./trove { Stage }
@@ -20,7 +21,7 @@ test "being ready at the very minute is on time, and an “at least” can only 
     == [:on_course, :on_course, :late, :too_soon, :late, :late]
 }
 
-type Step = work(u8) | promote(u8, Priority) | retry | move(u8, Stage)
+type Step = work(u8) | promote(u8, Priority) | retry | skip(u8) | put_back(u8) | move(u8, Stage)
 type Steps = List<Step> where it.size <= 20
 
 fn steer(edit run: Shift, step: Step) {
@@ -28,6 +29,8 @@ fn steer(edit run: Shift, step: Step) {
     :work(_) => {}
     :promote(pick, priority) => run.set_priority(Folder.all[pick % 5], priority)
     :retry => for id in run.pile.failures() { run.retry(id) }
+    :skip(pick) => run.skip(run.pile.known()[Int(pick) % run.pile.known().size])
+    :put_back(pick) => run.put_back(Int(pick) % run.pile.progress.size)
     :move(pick, stage) => run.workers[pick % 12].stage = stage
   }
 }
@@ -48,7 +51,8 @@ test "a filing is what the search said at that minute, however the run is steere
       if not twin.is_anyone_busy() { break }
       twin.advance(1)
       for reporter in reporters.all.filter(it => it.due_in_practice == twin.minute) {
-        is_met = reporter.search.scope().all(folder => twin.pile.is_complete(folder))
+        is_met = twin.pile.known_in(reporter.search.scope())
+          .all(id => twin.pile.status(id) is not :waiting(_))
         noted[reporter.name] =
           (search.answer(twin.pile, reporter.search), if is_met { :met } else { :missed })
       }
@@ -60,4 +64,19 @@ test "a filing is what the search said at that minute, however the run is steere
         == noted.get(deadline.reporter.name)
     }
   }
+}
+
+test "a reporter doesn't wait for a skipped file, and files it as unread" {
+  var run = Shift(practice.trove(), deadlines: for_practice())
+  run.skip(id_of(run.pile, "voss.mbox"))
+  expect run.promotable([:chairman, :finance]) == [:finance]
+
+  // A retry keeps the clock going until Katrin's deadline.
+  run.advance(8)
+  run.retry(id_of(run.pile, "private.zip"))
+  run.advance(4)
+  katrin = run.deadlines[2]
+  expect katrin.standing(:only_skipped(1), run.minute) == :met
+    and not run.pile.is_complete(:chairman)
+  expect katrin.filed?.tally.unread == 1
 }

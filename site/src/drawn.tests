@@ -10,6 +10,8 @@ pub const shelves = [Folder.chairman, :panama_mail, :legal, :fleet]
 
 pub type Shelf = Int where 0 <= it <= 3
 
+pub type Minutes = Int where 0 <= it <= 12
+
 // A container holds some of the files before it, which are picked by counting back.
 pub data File {
   kind: Kind,
@@ -19,6 +21,8 @@ pub data File {
   holds: [u8?; 3],
   shelves: [Shelf?; 2],
   is_worked_on: Bool,
+  // It's skipped after this many minutes of work, if it's still waiting then.
+  skipped_after: Minutes?,
 }
 
 fn File.document(self, id: Size) -> Document {
@@ -42,7 +46,13 @@ pub fn pile_of(files: [File]) -> Pile {
 
   var pile = Pile(made)
   for id, file in reverse files {
-    if file.is_worked_on and pile.known().has(id) { settle(edit pile, ["file{id}"]) }
+    if not pile.known().has(id) { continue }
+    if file.is_worked_on {
+      settle(edit pile, ["file{id}"])
+    } else if file.skipped_after is some(minutes) {
+      for _ in 0..minutes { pile.work_on([id]) }
+      pile.skip(id)
+    }
   }
 
   pile

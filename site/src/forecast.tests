@@ -42,6 +42,20 @@ test "some documents' workload has just their own work, and what's expected insi
   expect not work.is_too_low
 }
 
+test "a skipped file and what it should hold leave the estimate, but an opened one still guides it" {
+  var pile = practice_pile()
+  settle(edit pile, ["voss.mbox", "Lunch.eml", "The consultant.eml"])
+  payments = id_of(pile, "payments.zip")
+  for _ in 0..3 { pile.work_on([payments]) }
+  pile.skip(payments)
+  expect pile.status(payments) == :skipped(:index) and of(pile).hidden() == 5 + 2
+
+  // What's left is the locked zip file, which should hold a spreadsheet and a scan, and 6 others.
+  pile.skip(id_of(pile, "rios.mbox"))
+  expect of(pile).hidden() == 2 and of(pile).hidden_in(pile, [:panama_mail]) == 0
+  expect of(pile).minutes == [3, 10 + 2, 2, 7 + 2]
+}
+
 test "nothing is expected once all that can be opened has been" {
   var pile = practice_pile()
   settle_all(edit pile)

@@ -355,6 +355,15 @@ pub fn Pile.is_complete(self, folder: Folder) -> Bool {
   @known_in([folder]).all(id => @status(id).is_settled())
 }
 
+// A folder with no work in it is complete, but for any skipped files.
+pub fn Pile.has_work_in(self, folder: Folder) -> Bool {
+  claim result == any at, location in @trove.locations {
+    location.folder == folder and @is_found[at] and @status(location.document) is :waiting(_)
+  }
+
+  @known_in([folder]).any(id => @status(id) is :waiting(_))
+}
+
 // Whether a location is somewhere inside a file that's listed as having failed to open.
 pub spec fn Pile.is_behind_a_failure(self, at: Int) -> Bool {
   decreases at

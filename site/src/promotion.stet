@@ -32,7 +32,7 @@ pub fn Price.sentences(self, minute: Int) -> Text {
   gain = match @ready {
     :about(wait) => "It would be ready at about {clock_text(minute + wait)}. "
     :at_least(wait) => "It would be ready at {clock_text(minute + wait)} or later. "
-    :now | :unstaffed(_) => ""
+    :now | :only_skipped(_) | :unstaffed(_) => ""
   }
 
   "{gain}{listed(@newly_late)} would start running late."

@@ -1,4 +1,5 @@
-// When a search's folders will all be complete. It rests on the estimate, so it's a guess.
+// When a search's folders will all be complete, but for any skipped files. It rests on the
+// estimate, so it's a guess.
 import ./crew { Worker, headcount }
 import ./folders { Folder }
 import ./forecast { Forecast }
@@ -7,10 +8,20 @@ import ./shift { clock_text, duration_text }
 import ./staffing
 import ./trove { Stage }
 
-pub type Readiness = now | about(minutes: Int) | at_least(minutes: Int) | unstaffed(Stage)
+pub type Readiness =
+  | now
+  | only_skipped(files: Int)
+  | about(minutes: Int)
+  | at_least(minutes: Int)
+  | unstaffed(Stage)
 
 pub fn of(pile: Pile, workers: [Worker], outlook: Forecast, scope: [Folder]) -> Readiness {
   claim (result == :now) == every folder in scope { pile.is_complete(folder) }
+  claim (result is :now | :only_skipped(_)) == not any folder in scope { pile.has_work_in(folder) }
+  claim if result is :only_skipped(files) {
+    files == pile.known_in(scope).count(id => pile.status(id) is :skipped(_))
+  }
+
   claim if result is :unstaffed(stage) { headcount(workers, stage) == 0 }
 
   // No time is promised before each of the search's own documents could be done.
@@ -19,7 +30,10 @@ pub fn of(pile: Pile, workers: [Worker], outlook: Forecast, scope: [Folder]) -> 
   }
 
   own = pile.known_in(scope).filter(id => pile.status(id) is :waiting(_))
-  if own.is_empty() { return :now }
+  if own.is_empty() {
+    skipped = pile.known_in(scope).count(id => pile.status(id) is :skipped(_))
+    return if skipped == 0 { :now } else { :only_skipped(skipped) }
+  }
 
   own_work = outlook.workload_of(pile, own)
   line_work = outlook.workload_of(pile, line_through(pile, own))
@@ -57,7 +71,7 @@ fn line_through(pile: Pile, own: [Size]) -> List<Size> {
 // The minutes to wait. It's none if nobody is doing some of the work.
 pub fn Readiness.wait(self) -> Int? {
   match self {
-    :now => 0
+    :now | :only_skipped(_) => 0
     :about(minutes) | :at_least(minutes) => minutes
     :unstaffed(_) => none
   }
@@ -67,6 +81,7 @@ pub fn Readiness.wait(self) -> Int? {
 pub fn Readiness.sentence(self, minute: Int) -> Text {
   match self {
     :now => "Ready now."
+    :only_skipped(files) => "Nothing left to wait for, but not complete: {files.with_noun("file was", "files were")} skipped."
     :about(wait) => "Ready in about {duration_text(wait)}, at {clock_text(minute + wait)}."
     :at_least(wait) => "Ready in at least {duration_text(wait)}, at {clock_text(minute + wait)}."
     :unstaffed(stage) => "Not ready until someone is on “{stage.title}”."

@@ -3,7 +3,7 @@ import ./drawn {
 }
 import ./folders { Priority }
 import ./forecast
-import ./helpers { practice_pile, settle }
+import ./helpers { id_of, practice_pile, settle }
 import ./invent
 import ./reporters
 import ./shift { Shift }
@@ -58,6 +58,15 @@ test "a part of a minute makes a stage count, but alone it needs no worker" {
   expect ready(pile, crew_at([:open, :index]), [:laptops]) == :about(5)
 }
 
+test "no search waits for a skipped file, but its folder isn't ready" {
+  var pile = practice_pile()
+  workers = crew_at(Stage.all)
+  pile.skip(id_of(pile, "voss.mbox"))
+  expect ready(pile, workers, [:finance]) == :at_least(3 + 3)
+  expect ready(pile, [], [:chairman]) == :only_skipped(1)
+  expect ready(pile, workers, [:lisbon_files]) == :about(8)
+}
+
 // A slow model of the rule. `nudge` is added before rounding, since a sum that should end in
 // exactly a half may fall on either side of it.
 fn model(pile: Pile, workers: [Worker], scope: [Folder], nudge: F64) -> Readiness {
@@ -68,10 +77,11 @@ fn model(pile: Pile, workers: [Worker], scope: [Folder], nudge: F64) -> Readines
     }
   }
 
-  own = line.filter(
-    id => pile.locations_of(id).any(at => scope.has(pile.trove.locations[at].folder))
-  )
-  last = own.last() else return :now
+  here = pile.known()
+    .filter(id => pile.locations_of(id).any(at => scope.has(pile.trove.locations[at].folder)))
+  own = line.filter(id => here.has(id))
+  skipped = here.count(id => pile.status(id) is :skipped(_))
+  last = own.last() else return if skipped > 0 { :only_skipped(skipped) } else { :now }
   while line.last() != last { _ = line.pop() }
 
   var waits = own.map(id => Stage.all.sum(stage => left(pile, id, stage)))

@@ -74,7 +74,7 @@ pub fn Shift.promote_all(edit self, scope: [Folder]) {
 }
 
 pub fn Shift.promotable(self, scope: [Folder]) -> List<Folder> {
-  scope.filter(folder => @pile.folder_priority(folder) == :normal and not @pile.is_complete(folder))
+  scope.filter(folder => @pile.folder_priority(folder) == :normal and @pile.has_work_in(folder))
 }
 
 pub fn Shift.retry(edit self, id: Size) {
@@ -159,10 +159,16 @@ fn Shift.pass_a_minute(edit self) {
 }
 
 // The work comes to an end. However the editor steers and retries, the clock can't pass a time
-// that the trove sets. And if every stage has a worker, it only stops when all is complete.
+// that the trove sets. And if every stage has a worker, it only stops when all is complete, but for
+// any skipped files.
 pub proof fn the_work_comes_to_an_end(shift: Shift) {
   claim shift.minute <= pile.most_minutes(shift.pile.trove)
   claim if every stage: Stage { crew.headcount(shift.workers, stage) > 0 } {
+    shift.is_anyone_busy() == any folder: Folder { shift.pile.has_work_in(folder) }
+  }
+
+  claim if (every stage: Stage { crew.headcount(shift.workers, stage) > 0 })
+      and (every now in shift.pile.progress { now.status is not :skipped(_) }) {
     shift.is_anyone_busy() == not every folder: Folder { shift.pile.is_complete(folder) }
   }
 

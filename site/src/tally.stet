@@ -26,6 +26,7 @@ pub fn of(pile: Pile, ids: [Size]) -> Tally {
   }
 
   claim result.is_settled() == ids.all(id => pile.status(id).is_settled())
+  claim result.to_go() == ids.count(id => pile.status(id) is :waiting(_))
 
   // Every unread document shows somewhere, as failed, as skipped or as waiting at a stage.
   claim result.unread == result.failed + result.skipped + result.waiting.sum()
@@ -55,6 +56,9 @@ proof fn each_document_is_counted_once(pile: Pile, ids: [Size]) {
 }
 
 pub fn Tally.known(self) -> Int { @searchable + @unread }
+
+// The documents that are waiting at some stage.
+pub fn Tally.to_go(self) -> Int { @unread - @failed - @skipped }
 
 // Whether every document is searchable or has failed.
 pub fn Tally.is_settled(self) -> Bool { @unread == @failed }
@@ -90,6 +94,23 @@ pub proof fn settled_counts_mean_complete_folders(pile: Pile, scope: [Folder]) {
   }
 
   if pile.known_in(scope).first_where(id => not pile.status(id).is_settled()) is some(id) {
+    prove pile.is_known_in(id, scope)
+  }
+}
+
+// And they have nothing to go exactly when none of the folders has work in it.
+pub proof fn nothing_to_go_means_no_work(pile: Pile, scope: [Folder]) {
+  claim if of(pile, pile.known_in(scope)) returns counts {
+    (counts.to_go() > 0) == any folder in scope { pile.has_work_in(folder) }
+  }
+
+  prove every at, location in pile.trove.locations {
+    if pile.is_found[at] and scope.has(location.folder) {
+      pile.is_known_in(location.document, scope) and pile.known_in(scope).has(location.document)
+    }
+  }
+
+  if pile.known_in(scope).first_where(id => pile.status(id) is :waiting(_)) is some(id) {
     prove pile.is_known_in(id, scope)
   }
 }
