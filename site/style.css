@@ -25,6 +25,7 @@ h1, h2, h3 { font-family: var(--font-heading) }
 [data-tone=translate] { --tone: light-dark(#9467c9, #ad88e0) }
 [data-tone=index] { --tone: light-dark(#78b4e3, #5b9bd5) }
 [data-tone=failed] { --tone: light-dark(#d92d20, #ff6257) }
+[data-tone=skipped] { --tone: light-dark(#e9b3cd, #8f5571) }
 [data-tone=expected] { --tone: var(--expected) }
 [data-tone=hit] { --tone: light-dark(#ffc300, var(--highlighter)) }
 [data-tone=miss] { --tone: light-dark(#e6ebe7, #2f3835) }

@@ -76,6 +76,10 @@ pub fn retry_in(scope: [Folder]) {
 
 pub fn retry_all() { retry_in(Folder.all) }
 
+pub fn skip(id: Size) { @shift.skip(id) }
+
+pub fn put_back(id: Size) { @shift.put_back(id) }
+
 pub fn move_worker(move: sortable.Move<Text>) {
   move.apply(edit @shift.workers, worker => copy worker.name)
   if edit @shift.workers.first_where(worker => worker.name == move.id) is some(worker) {

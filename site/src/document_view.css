@@ -20,7 +20,7 @@ h2 { overflow-wrap: anywhere }
   background: var(--bar) 0 0 / 96% 12px, var(--bar) 0 19px / 100% 12px, var(--bar) 0 38px / 58% 12px;
 }
 
-.retry { display: flex; align-items: center; justify-content: space-between; gap: 12px }
+.retry, .skipping { display: flex; align-items: center; justify-content: space-between; gap: 12px }
 
 .locations { margin-top: 4px; padding: 0; list-style: none }
 .locations li { display: flex; align-items: baseline; justify-content: space-between; gap: 12px; padding: 6px 0; border-top: 1px solid var(--rule) }

@@ -38,8 +38,27 @@ pub view DocumentDialog(id: Size) {
         }
       </p>
     }
+    if not @progress.status.is_settled() { <Skipping id={id}/> }
     <Locations id={id}/>
   </dialog.Dialog>
+}
+
+// One button does both jobs, so that it keeps the focus.
+view Skipping(id: Size) {
+  live is_skipped = desk.pile.status(id) is :skipped(_)
+
+  <p class="skipping">
+    <span role="status">
+      if @is_skipped {
+        <b>"Skipped"</b> ". It gets no work, and nothing waits for it."
+      } else {
+        "Not worth the wait? You can put it back later."
+      }
+    </span>
+    <button on.click={if @is_skipped { desk.put_back(id) } else { desk.skip(id) }}>
+      if @is_skipped { "Put back" } else { "Skip" }
+    </button>
+  </p>
 }
 
 fn description(document: Document) -> Text {
@@ -52,15 +71,21 @@ view Route(document: Document, progress: Progress) {
     for stage in Stage.all {
       if document.minutes_at(stage) == 0 { continue }
       has_passed = stage.step < progress.status.step()
-      has_failed = progress.status == :failed(stage)
+      is_stopped = progress.status == :failed(stage) or progress.status == :skipped(stage)
       <li
         data-tone={
-          if has_failed { "failed" } else if has_passed { "searchable" } else { stage.name }
+          if is_stopped {
+            progress.status.tone()
+          } else if has_passed {
+            "searchable"
+          } else {
+            stage.name
+          }
         }
       >
         {stage.title}
         <small>
-          if has_passed { "done" } else if has_failed { "failed" } else { "to do" }
+          if has_passed { "done" } else if is_stopped { {progress.status.tone()} } else { "to do" }
         </small>
       </li>
     }

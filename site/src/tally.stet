@@ -20,7 +20,8 @@ pub fn of(pile: Pile, ids: [Size]) -> Tally {
   claim result.known() == ids.size
   claim result.failed == ids.count(id => pile.status(id) is :failed(_))
   claim result.skipped == ids.count(id => pile.status(id) is :skipped(_))
-  claim result.unopened == ids.count(id => pile.status(id) is :waiting(:open) | :failed(:open) | :skipped(:open))
+  claim result.unopened
+    == ids.count(id => pile.status(id) is :waiting(:open) | :failed(:open) | :skipped(:open))
   claim every stage: Stage {
     result.waiting[stage.step] == ids.count(id => pile.status(id) == :waiting(stage))
   }

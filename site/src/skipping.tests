@@ -1,0 +1,210 @@
+// Skipping a file and putting it back, on the page.
+import test_tabs { BrowserTab, css }
+import ./folders { Folder }
+import ./helpers { names, practice_pile }
+import ./invent
+import ./pile { Pile }
+import ./shift { Shift }
+import ./steps { open_paused, open_practice, step, text }
+
+with test_tabs
+
+// The first trove at Mon 10:10.
+fn opening_pile() -> Pile {
+  var opening = Shift(invent.trove(1))
+  opening.advance(130)
+  opening.pile
+}
+
+// A document's tile, by its place in its folder's picture.
+data Tile { name: Text, folder: Folder, position: Int }
+
+fn tile_in(pile: Pile, folder: Folder, name: Str) -> Tile {
+  position = names(pile, pile.known_in([folder])).find(name) else panic("no such tile")
+  Tile { name, folder, position }
+}
+
+// Points at the tile, and returns the status in its caption.
+fn Tile.caption(self, tab: BrowserTab) -> Text {
+  picture = css("[data-folder={@folder.name}] .tiles")
+  view_box = tab.attribute(picture, "viewBox") else panic("a picture has one")
+  columns = view_box.words().list().filter_map(it => it.to_int())[2]
+  tab.point_at(picture, F64(@position % columns) + 0.5, F64(@position / columns) + 0.5)
+  expect text(tab, ".caption b") == @name
+  text(tab, ".caption span")
+}
+
+fn Tile.open(self, tab: BrowserTab) {
+  _ = @caption(tab)
+  tab.pointer_down()
+  tab.pointer_up()
+}
+
+// Presses a button in the document's dialog.
+fn Tile.press(self, tab: BrowserTab, button: Str) {
+  @open(tab)
+  tab.click(button)
+  tab.click("Close the document")
+}
+
+fn Tile.buttons(self, tab: BrowserTab) -> Text {
+  @open(tab)
+  labels = text(tab, "dialog.document p button")
+  tab.click("Close the document")
+  labels
+}
+
+fn waiting(tab: BrowserTab, stage: Str) -> Text {
+  text(tab, ".stage[data-tone={stage}] .work").cut(',').0
+}
+
+fn ready(tab: BrowserTab, place: Int) -> Text { text(tab, ".saved > li:nth-child({place}) .ready") }
+
+test "skipping a zip file of permits takes it out of every figure, until it's put back" {
+  set_time_limit(120s)
+  tab = open_paused()
+  zip = tile_in(opening_pile(), :dakar_permits, "cargo-2018-763.zip")
+  before = tab.screen()
+  zip.press(tab, "Skip")
+  expect waiting(tab, "open") == "50 waiting"
+  expect text(tab, ".legend [data-tone=expected] dd") == "1,651"
+  expect text(tab, ".finish") == "About 17 h 56 min to go, which is Tue 04:06."
+  expect ready(tab, 2).contains("at Tue 04:00.") and ready(tab, 3).contains("at Mon 21:12.")
+
+  zip.press(tab, "Put back")
+  tab.hover(css("h1"))
+  expect waiting(tab, "open") == "51 waiting"
+  expect text(tab, ".legend [data-tone=expected] dd") == "1,687"
+  expect text(tab, ".finish") == "About 18 h 42 min to go, which is Tue 04:52."
+  expect tab.screen() == before
+}
+
+test "Lucía doesn't wait for the holiday photos, and promoting her folders doesn't bring them back" {
+  set_time_limit(120s)
+  tab = open_paused()
+  zip = tile_in(opening_pile(), :legal, "holiday-photos.zip")
+  zip.press(tab, "Skip")
+  expect ready(tab, 4).starts_with("Ready in about 11 h 9 min, at Mon 21:19.")
+  expect text(tab, ".standings li:nth-child(4) .standing") == "Running late"
+  expect ready(tab, 2).contains("at Tue 04:47.")
+  tab.click("“Nightjar”")
+  tab.click("Promote folders")
+  expect text(tab, ".results .ready").starts_with("Ready in about 3 h 10 min, at Mon 13:20.")
+  expect text(tab, ".standings li:nth-child(4) .standing") == "On course"
+  expect zip.caption(tab) == "Skipped"
+}
+
+test "a file that's in hand is dropped at once, and keeps its minutes" {
+  set_time_limit(120s)
+  tab = open_paused()
+  image = tile_in(opening_pile(), :hamburg_server, "rios-547.img")
+  expect text(tab, ".stage[data-tone=open] .current") == "rios-547.img"
+  image.press(tab, "Skip")
+  expect text(tab, ".stage[data-tone=open] .current") == "keller-2011.mbox"
+  step(tab, 5)
+  expect text(tab, "[data-folder=hamburg_server] .counts").contains(" of 121 searchable")
+  image.press(tab, "Put back")
+  step(tab, 1)
+  expect image.caption(tab) == "To index"
+  expect text(tab, "[data-folder=hamburg_server] .counts").contains(" of 132 searchable")
+}
+
+test "neither a retry nor a promotion brings a skipped scan back" {
+  set_time_limit(120s)
+  tab = open_paused()
+  scan = tile_in(opening_pile(), :lisbon_files, "scan-2014-782.tif")
+  scan.press(tab, "Skip")
+  expect waiting(tab, "scan") == "222 waiting"
+  tab.click(css("[role=tab]:nth-child(2)"))
+  tab.click("Retry all")
+  tab.click(css("[role=tab]:nth-child(1)"))
+  for _ in 0..2 { tab.click("Promote Lisbon file room") }
+  step(tab, 20)
+  expect scan.caption(tab) == "Skipped"
+  scan.press(tab, "Put back")
+  step(tab, 1)
+  expect text(tab, ".clock") == "Mon 10:31" and scan.caption(tab) == "To read"
+  step(tab, 1)
+  expect scan.caption(tab) == "To translate"
+}
+
+test "the files that were found inside a skipped one carry on" {
+  set_time_limit(120s)
+  (tab, pile) = (open_paused(), opening_pile())
+  tile_in(pile, :hamburg_server, "voss-581.img").press(tab, "Skip")
+  expect ["index", "scan", "translate"].map(stage => waiting(tab, stage))
+    == ["222 waiting", "223 waiting", "43 waiting"]
+  expect tile_in(pile, :hamburg_server, "scan-2020-950.tif").caption(tab) == "To read"
+}
+
+test "only a waiting file can be skipped, and only a skipped one put back" {
+  set_time_limit(120s)
+  (tab, pile) = (open_practice(), practice_pile())
+  budget = tile_in(pile, :finance, "budget.xlsx")
+  expect budget.buttons(tab) == "Skip"
+  budget.press(tab, "Skip")
+  expect waiting(tab, "index") == "0 waiting"
+  expect text(tab, ".stage[data-tone=index] .current") == "Idle"
+  step(tab, 2)
+  expect budget.caption(tab) == "Skipped" and budget.buttons(tab) == "Put back"
+  expect tile_in(pile, :lisbon_files, "fax.tif").buttons(tab) == "Retry"
+  budget.press(tab, "Put back")
+  step(tab, 1)
+  expect budget.buttons(tab) == ""
+  tab.type("Search the trove", "wages")
+  expect text(tab, ".results .found strong") == "1 hit"
+}
+
+test "a retry that's skipped for a minute ends a minute later" {
+  set_time_limit(120s)
+  tab = open_practice()
+  zip = tile_in(practice_pile(), :finance, "private.zip")
+  step(tab, 3)
+
+  // By now the two files in payments.zip have tiles before it.
+  moved = Tile { ..zip, position: zip.position + 2 }
+  for button in ["Retry", "Skip"] {
+    moved.press(tab, button)
+    step(tab, 1)
+  }
+
+  moved.press(tab, "Put back")
+  step(tab, 4)
+  expect text(tab, ".clock") == "Mon 08:09" and moved.caption(tab) == "To open"
+  step(tab, 1)
+  expect moved.caption(tab) == "To index"
+}
+
+fn skip_the_budget(tab: BrowserTab) {
+  tab.click("Finance drive")
+  tab.click(css(".file .name", text: "budget.xlsx"))
+  tab.press_in("Skip", "enter")
+}
+
+test "the dialog and the tree say “Skipped”, and the button keeps the focus" {
+  tab = open_practice()
+  skip_the_budget(tab)
+  expect text(tab, ".skipping b") == "Skipped" and tab.is_focused("Put back")
+  expect text(tab, ".route small") == "skipped"
+  expect text(tab, ".transcript") == "Unread (skipped). No search can see it."
+  expect text(tab, ".file small") == "Skipped | To open | To open"
+}
+
+test "Start over or a reload forgets what was skipped" {
+  set_time_limit(120s)
+  tab = open_practice()
+  skip_the_budget(tab)
+  for _ in 0..2 { tab.press("escape") }
+  expect waiting(tab, "index") == "0 waiting"
+  tab.click("Start over")
+  tab.click("With a tiny practice trove")
+  expect waiting(tab, "index") == "1 waiting"
+
+  tab.reload()
+  tab.click("Pause")
+  zip = tile_in(opening_pile(), :legal, "holiday-photos.zip")
+  zip.press(tab, "Skip")
+  tab.reload()
+  tab.click("Pause")
+  expect zip.caption(tab) == "To open"
+}
