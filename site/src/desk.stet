@@ -35,7 +35,9 @@ pub live reading = @shift.reading()
 pub live failures = @pile.failures()
 pub live retryable = @pile.retryable_in(Folder.all)
 pub live is_anyone_busy = @shift.is_anyone_busy()
-pub live is_finished = @totals.is_settled()
+
+// Nothing waits for a skipped file, so this can be true while a folder is incomplete.
+pub live is_finished = @totals.to_go() == 0
 
 pub fn readiness_of(scope: [Folder]) -> Readiness {
   readiness.of(@pile, @shift.workers, @outlook, scope)

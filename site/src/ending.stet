@@ -1,4 +1,4 @@
-// What's said once every folder is complete.
+// What's said once nothing is waiting.
 import ./deadlines
 import ./desk
 import ./hindsight
@@ -8,23 +8,32 @@ import ./shift { duration_text }
 pub view Ending() {
   var is_revealed = false
   live failed = desk.totals.failed.with_noun("file is", "files are")
+  live is_complete = desk.totals.is_settled()
   live met = deadlines.met_at_the_end(desk.shift.deadlines)
 
   <section class="ending" aria-label="The end">
     <header>
       <hgroup>
-        <h2>"Every folder is complete, after {duration_text(desk.shift.minute)}."</h2>
-        if desk.retryable.is_empty() {
-          <p>"{@failed} beyond repair. A real newsroom would never learn what was lost."</p>
-        } else {
+        <h2>
+          if @is_complete { "Every folder is complete" } else { "Nothing is waiting" }
+          ", after {duration_text(desk.shift.minute)}."
+        </h2>
+        if not @is_complete {
+          <p>
+            "Not every folder is complete: {desk.totals.skipped.with_noun("file was", "files were")} skipped, and can be put back."
+          </p>
+        }
+        if not desk.retryable.is_empty() {
           <p>
             "That isn’t the same as read: {@failed} listed as failed, and {desk.retryable.size} can be retried."
           </p>
+        } else if @is_complete {
+          <p>"{@failed} beyond repair. A real newsroom would never learn what was lost."</p>
         }
       </hgroup>
       if not desk.retryable.is_empty() {
         <button class="primary" on.click={desk.retry_all()}>"Retry them"</button>
-      } else if not @is_revealed {
+      } else if @is_complete and not @is_revealed {
         <button class="primary" on.click={@is_revealed = true}>
           "Show what the reporters missed"
         </button>

@@ -43,7 +43,7 @@ pub view Estimate() {
     <span>
       "An unopened file is expected to hold as many new documents, at any depth, as those of its kind"
       " did in similar folders. That comes to " <b>{desk.outlook.hidden().with_commas()}</b>
-      ", leaving out the files that failed to open."
+      ", leaving out the files that were skipped or failed to open."
       " A file’s pages are expected to need translating as often as the known pages do in its group"
       " of folders: those in English, or all the others."
     </span>

@@ -34,7 +34,8 @@ fn document_of(row_id: Str) -> Size { desk.pile.trove.locations[location_of(row_
 fn summary(folder: Folder) -> Text {
   counts = tally.of(desk.pile, desk.pile.known_in([folder]))
   state = if desk.pile.is_complete(folder) { "Complete" } else { "Not complete" }
-  "{state}: {counts.searchable} searchable, {counts.failed} failed, {counts.unread - counts.failed} waiting."
+  skipped = if counts.skipped > 0 { "{counts.skipped} skipped, " } else { "" }
+  "{state}: {counts.searchable} searchable, {counts.failed} failed, {skipped}{counts.to_go()} waiting."
 }
 
 pub view FolderSheet(folder: Folder) {

@@ -49,13 +49,18 @@ pub view Help() {
           <b>"Move workers"</b> " to the slowest stage, by dragging them or with its + button."
         </li>
         <li><b>"Retry failed files."</b> " A folder can be complete and still hide a story."</li>
+        <li>
+          <b>"Skip a file"</b>
+          " that isn’t worth the wait, with the Skip button in its dialog. Nothing waits for it, but"
+          " it stays unread, and its folders incomplete, until you press Put back."
+        </li>
         <li><b>"Open a search"</b> " to see its hits, and its blind spots, on the tiles."</li>
         <li>
           <b>"Watch the deadlines."</b>
           " Each search guesses when it will be ready, and a reporter is running late if that’s after"
           " their deadline, or never. Promote folders shows first who would pay for it. At the"
-          " deadline, a reporter files what their search says, and has met it if their folders are"
-          " all complete. Hits that turn up later may call for a correction."
+          " deadline, a reporter files what their search says, and has met it if nothing is waiting"
+          " in their folders. Hits that turn up later may call for a correction."
         </li>
       </ul>
       <shortcuts.Sheet commands={commands}/>

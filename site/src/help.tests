@@ -31,6 +31,7 @@ test "the help opens and closes" {
   tab = open_practice()
   tab.click("How it works")
   expect tab.is_visible("You’re the data editor")
+  expect text(tab, ".help li:nth-child(4)").starts_with("Skip a file that isn’t worth the wait")
   expect text(tab, ".help li:last-child").starts_with("Watch the deadlines.")
   tab.click("Back to the desk")
   expect not tab.is_visible("You’re the data editor")

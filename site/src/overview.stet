@@ -49,6 +49,10 @@ fn bands() -> List<Band> {
   }
 
   all.push(Band { tone: "failed", label: "Failed", count: desk.totals.failed })
+  if desk.totals.skipped > 0 {
+    all.push(Band { tone: "skipped", label: "Skipped", count: desk.totals.skipped })
+  }
+
   all.push(Band { tone: "expected", label: "Expected", count: desk.outlook.hidden() })
   all
 }

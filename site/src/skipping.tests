@@ -1,11 +1,11 @@
 // Skipping a file and putting it back, on the page.
-import test_tabs { BrowserTab, css }
+import test_tabs { BrowserTab, css, wait }
 import ./folders { Folder }
 import ./helpers { names, practice_pile }
 import ./invent
 import ./pile { Pile }
 import ./shift { Shift }
-import ./steps { open_paused, open_practice, step, text }
+import ./steps { open_paused, open_practice, run_out, step, text }
 
 with test_tabs
 
@@ -207,4 +207,55 @@ test "Start over or a reload forgets what was skipped" {
   tab.reload()
   tab.click("Pause")
   expect zip.caption(tab) == "To open"
+}
+
+test "a skipped file is counted as skipped and as unread, and not as waiting" {
+  tab = open_practice()
+  skip_the_budget(tab)
+  expect text(tab, ".folder-sheet hgroup p")
+    == "Not complete: 0 searchable, 0 failed, 1 skipped, 2 waiting."
+  for _ in 0..2 { tab.press("escape") }
+  expect text(tab, ".legend dd") == "0 | 0 | 0 | 3 | 4 | 0 | 1 | 0"
+  expect tab.count(css("[data-folder=finance] path[data-tone=skipped]")) == 1
+  step(tab, 3)
+  expect text(tab, "[data-folder=finance] .counts span")
+    == "0 of 5 searchable | 1 failed | 1 skipped"
+  expect text(tab, "[data-folder=finance] .outlook") == "3 to go"
+  tab.type("Search the trove", "wages")
+  expect text(tab, ".results .blind-spot").starts_with("10 known documents remain unread.")
+}
+
+test "with only a skipped file left, the deadlines are met, but nothing is called complete or ready" {
+  set_time_limit(120s)
+  tab = open_practice()
+  mailbox = tile_in(practice_pile(), :chairman, "voss.mbox")
+  mailbox.press(tab, "Skip")
+  run_out(tab)
+  expect text(tab, ".finish, .ending h2")
+    == "Nothing is waiting. | Nothing is waiting, after 11 min."
+  expect tab.texts(css(".ending p")) == [
+    "Not every folder is complete: 1 file was skipped, and can be put back.",
+    "That isn’t the same as read: 3 files are listed as failed, and 3 can be retried.",
+  ]
+  expect text(tab, ".outlook") == "Not complete | Complete | Complete | Complete"
+  expect ready(tab, 3) == "Nothing left to wait for, but not complete: 1 file was skipped."
+  expect text(tab, ".standings li:nth-child(3) .standing") == "On course"
+
+  // The retries take the clock past Katrin's deadline, and open every file but the skipped one.
+  for _ in 0..2 {
+    tab.click("Retry them")
+    wait(5s)
+  }
+
+  expect text(tab, ".standings li:nth-child(3) .standing") == "Deadline met"
+  expect text(tab, ".saved > li:nth-child(3) .blind-spot")
+    == "1 known document remains unread in these folders, and 1 elsewhere. 1 unopened file may hold more."
+  expect text(tab, ".caveat") == "1 file is still unopened, and may hold more."
+  expect not tab.is_visible("Show what the reporters missed")
+
+  mailbox.press(tab, "Put back")
+  expect tab.count(css(".ending")) == 0
+  wait(5s)
+  expect text(tab, ".ending h2").starts_with("Every folder is complete")
+  expect ready(tab, 3) == "Ready now." and tab.is_visible("Show what the reporters missed")
 }

@@ -35,6 +35,7 @@ view FolderCard(folder: Folder) {
     <p class="counts">
       <span>"{@counts.searchable} of {@counts.known()} searchable"</span>
       if @counts.failed > 0 { <span class="danger">"{@counts.failed} failed"</span> }
+      if @counts.skipped > 0 { <span>"{@counts.skipped} skipped"</span> }
     </p>
     <p class="outlook" class.complete={@is_complete}>
       if @is_complete {
@@ -50,7 +51,7 @@ view FolderCard(folder: Folder) {
 fn outlook_text(counts: Tally, hidden: Int?) -> Text {
   expected = hidden else return "Size unknown"
   if expected > 0 { return "About {expected} more inside" }
-  "{counts.unread - counts.failed} to go"
+  if counts.to_go() == 0 { "Not complete" } else { "{counts.to_go()} to go" }
 }
 
 view PriorityButtons(folder: Folder, priority: Priority) {
