@@ -10,7 +10,7 @@ h2 { font: 700 1.15rem var(--font-heading) }
 .stage > header button { margin-left: auto }
 h3 { font-size: 1rem; white-space: nowrap }
 
-.stage :global(.team) { flex: 1; min-height: 34px; margin: 2px 0; padding: 0; gap: 3px; align-content: start }
+.stage :global(.team) { flex: 1; min-height: 43px; margin: 2px 0; padding: 0; gap: 3px; align-content: start }
 .stage :global(.team li) { position: relative; padding: 0; border: 0; border-radius: 50%; background: none }
 
 /* A row's handle lies unseen over its badge, so the keys and a tap still pick the worker up. */
@@ -19,8 +19,8 @@ h3 { font-size: 1rem; white-space: nowrap }
 .worker {
   display: grid;
   place-items: center;
-  width: 31px;
-  height: 31px;
+  width: 40px;
+  height: 40px;
   border: 2px solid var(--tone);
   border-radius: 50%;
   background: color-mix(in srgb, var(--tone) 24%, var(--card));

@@ -74,7 +74,9 @@ view StageHeading(stage: Stage) {
 view Badge(worker: Worker) {
   live place = @teams[worker.stage.step].find(worker) else 0
 
-  <span class="worker" class.idle={@place >= @in_hand[worker.stage.step].size}>{worker.name}</span>
+  <span class="worker" class.idle={@place >= @in_hand[worker.stage.step].size}>
+    <span>{worker.name}</span>
+  </span>
 }
 
 view StageWork(stage: Stage) {

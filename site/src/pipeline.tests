@@ -82,3 +82,14 @@ test "the first trove opens with twelve hours of translating to do" {
   expect text(tab, ".finish") == "About 18 h 42 min to go, which is Tue 04:52."
   expect text(tab, ".caveat").starts_with("Unopened files probably hold 1,687 more,")
 }
+
+test "every name has room inside its circle" {
+  set_time_limit(120s)
+  tab = open_tab("/")
+  tab.click("Pause")
+  (circles, names) = (tab.bounding_boxes(css(".worker")), tab.bounding_boxes(css(".worker span")))
+  expect names.size == 12
+
+  // On each side there are 2 pixels of border, and at least 4 of space.
+  for at, name in names { expect circles[at].width - name.width >= 12.0 }
+}
