@@ -18,17 +18,17 @@ pub view Ending() {
           if @is_complete { "Every folder is complete" } else { "Nothing is waiting" }
           ", after {duration_text(desk.shift.minute)}."
         </h2>
-        if not @is_complete {
-          <p>
-            "Not every folder is complete: {desk.totals.skipped.with_noun("file was", "files were")} skipped, and can be put back."
-          </p>
-        }
         if not desk.retryable.is_empty() {
           <p>
             "That isn’t the same as read: {@failed} listed as failed, and {desk.retryable.size} can be retried."
           </p>
         } else if @is_complete {
           <p>"{@failed} beyond repair. A real newsroom would never learn what was lost."</p>
+        }
+        if not @is_complete {
+          <p>
+            "Not every folder is complete: {desk.totals.skipped.with_noun("file was", "files were")} skipped, and can be put back."
+          </p>
         }
       </hgroup>
       if not desk.retryable.is_empty() {

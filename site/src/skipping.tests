@@ -234,8 +234,8 @@ test "with only a skipped file left, the deadlines are met, but nothing is calle
   expect text(tab, ".finish, .ending h2")
     == "Nothing is waiting. | Nothing is waiting, after 11 min."
   expect tab.texts(css(".ending p")) == [
-    "Not every folder is complete: 1 file was skipped, and can be put back.",
     "That isn’t the same as read: 3 files are listed as failed, and 3 can be retried.",
+    "Not every folder is complete: 1 file was skipped, and can be put back.",
   ]
   expect text(tab, ".outlook") == "Not complete | Complete | Complete | Complete"
   expect ready(tab, 3) == "Nothing left to wait for, but not complete: 1 file was skipped."
