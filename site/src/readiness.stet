@@ -30,8 +30,15 @@ pub fn of(pile: Pile, workers: [Worker], outlook: Forecast, scope: [Folder]) -> 
   }
 
   own = pile.known_in(scope).filter(id => pile.status(id) is :waiting(_))
+  prove every at, location in pile.trove.locations {
+    if pile.is_found[at] and scope.has(location.folder) {
+      pile.is_known_in(location.document, scope) and pile.known_in(scope).has(location.document)
+    }
+  }
+
   if own.is_empty() {
     skipped = pile.known_in(scope).count(id => pile.status(id) is :skipped(_))
+    proof count_range(pile.known_in(scope), id => pile.status(id) is :skipped(_))
     return if skipped == 0 { :now } else { :only_skipped(skipped) }
   }
 

@@ -175,6 +175,19 @@ pub proof fn the_work_comes_to_an_end(shift: Shift) {
   pile.work_is_limited(shift.pile)
 }
 
+spec fn skipped_and_put_back(shift: Shift, id: Size) -> Shift {
+  var changed = shift
+  changed.skip(id)
+  changed.put_back(id)
+  changed
+}
+
+// Skipping a file and putting it straight back changes nothing in the whole run.
+pub proof fn putting_back_undoes_a_skip(shift: Shift, id: Size) {
+  require id < shift.pile.progress.size and shift.pile.status(id) is :waiting(_)
+  claim identical(skipped_and_put_back(shift, id), shift)
+}
+
 // The time of day, for work that began at eight on a Monday morning.
 pub fn clock_text(minute: Int) -> Text {
   since_midnight = minute + 8 * 60

@@ -45,9 +45,12 @@ pub fn slowest(pile: Pile, workers: [Worker], minutes: [Int]) -> Stage {
 // early or late.
 pub fn time_to_finish(pile: Pile, workers: [Worker], minutes: [Int]) -> Int? {
   // However many workers there are, no finish is promised before some known file can be done. A
-  // damaged file is left out, since it may fail sooner than that.
+  // damaged file is left out, since it may fail sooner than that, and nothing waits for a skipped
+  // one.
   claim every id in pile.known() {
-    if result is some(time) and pile.trove.documents[id].damage is none {
+    if result is some(time)
+        and pile.trove.documents[id].damage is none
+        and pile.status(id) is not :skipped(_) {
       time >= minutes_needed(pile.trove.documents[id]) - pile.minutes_given_to(id)
     }
   }
