@@ -1,4 +1,5 @@
 import ./helpers { id_of }
+import ./invent
 import ./practice
 import ./deadlines
 
@@ -55,4 +56,21 @@ test "skipping a file and putting it straight back changes nothing" {
     changed.put_back(id)
     expect changed == shift
   }
+}
+
+test "a full-size run ends without its skipped files, and loses nothing once they're put back" {
+  set_time_limit(120s)
+  var plain = Shift(invent.trove(1))
+  plain.advance(130)
+  var steered = copy plain
+  skipped = crew.line(plain.pile).filter(id => id % 3 == 0)
+  for id in skipped { steered.skip(id) }
+  steered.advance(10_000)
+  left = steered.pile.known().filter(id => not steered.pile.status(id).is_settled())
+  expect left.sorted() == skipped.sorted()
+
+  for id in skipped { steered.put_back(id) }
+  steered.advance(10_000)
+  plain.advance(10_000)
+  expect steered.pile == plain.pile
 }
