@@ -130,6 +130,10 @@ pub fn Shift.advance(edit self, minutes: Int) {
       0 <= @pile.minutes_given_to(id) - (old @pile).minutes_given_to(id) <= @minute - old @minute
     }
 
+    invariant every id, was in old @pile.progress {
+      (@pile.status(id) is :skipped(_)) == (was.status is :skipped(_))
+    }
+
     if not @is_anyone_busy() { return }
     @pass_a_minute()
 
@@ -144,6 +148,10 @@ fn Shift.pass_a_minute(edit self) {
   claim identical(@workers, old @workers) and identical(@pile.trove, old @pile.trove)
   claim every id in 0..@pile.progress.size {
     0 <= @pile.minutes_given_to(id) - (old @pile).minutes_given_to(id) <= 1
+  }
+
+  claim every id, was in old @pile.progress {
+    (@pile.status(id) is :skipped(_)) == (was.status is :skipped(_))
   }
 
   // Whoever is due files just what their search says once the minute's work is done.
