@@ -1,5 +1,5 @@
-import test_tabs { css, open_tab, wait }
-import ./steps { open_paused, open_practice, run_out, text }
+import test_tabs { BrowserTab, css, open_tab, wait }
+import ./steps { open_paused, open_practice, run_out, step, text }
 
 with test_tabs
 
@@ -15,14 +15,54 @@ test "what was missed is only revealed once there's nothing left to retry" {
     wait(5s)
   }
 
+  // Lucía has filed before her hit is read, and Tom's deadline never comes.
+  expect text(tab, ".ending h2") == "Every folder is complete, after 27 min."
   tab.click("Show what the reporters missed")
   expect tab.texts(css(".ending li")) == [
     "Inês missed nothing in the folders searched.",
     "Moussa missed nothing in the folders searched.",
     "Katrin missed nothing in the folders searched.",
+    "Lucía missed 1 document. memo.pdf says: Project Nightjar must never appear in the accounts.",
+    "Tom missed 1 document. water-damaged.tif says: Senator Quill has agreed to the terms.",
+  ]
+}
+
+// Runs to the end, retries for as long as it can, and returns what each reporter missed.
+fn play_out(tab: BrowserTab) -> List<Text> {
+  tab.click("16×")
+  wait(60s)
+  while tab.is_visible("Retry them") {
+    tab.click("Retry them")
+    wait(10s)
+  }
+
+  tab.click("Show what the reporters missed")
+  tab.texts(css(".ending li"))
+}
+
+test "a reporter who filed every hit missed nothing" {
+  tab = open_practice()
+  step(tab, 3)
+  tab.click("“Nightjar”")
+  tab.click("Retry these")
+  tab.click("Saved searches")
+  expect play_out(tab)[3..] == [
     "Lucía missed nothing in the folders searched.",
     "Tom missed 1 document. water-damaged.tif says: Senator Quill has agreed to the terms.",
   ]
+  expect text(tab, ".saved > li:nth-child(4) .filed b") == "Filed: 1 hit."
+}
+
+test "with no steering, the hits that turned up after a filing were missed" {
+  set_time_limit(180s)
+  tab = open_paused()
+  missed = play_out(tab)
+  expect text(tab, ".ending h2") == "Every folder is complete, after 22 h 15 min."
+  expect missed[0].starts_with("Inês missed 2 documents. ")
+  expect missed[1].starts_with("Moussa missed 5 documents. ")
+  expect missed[2] == "Katrin missed nothing in the folders searched."
+  expect missed[3].starts_with("Lucía missed 1 document. eyes-only.pdf says: ")
+  expect missed[4].starts_with("Tom missed 1 document. scan-1998-004.tif says: ")
 }
 
 test "the full-size trove can be played to its end" {
