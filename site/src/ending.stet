@@ -1,8 +1,7 @@
 // What's said once nothing is waiting.
-import ./deadlines
+import ./deadlines { Deadline }
 import ./desk
 import ./hindsight
-import ./reporters { Reporter }
 import ./shift { duration_text }
 
 pub view Ending() {
@@ -44,16 +43,19 @@ pub view Ending() {
     </div>
     if @is_revealed {
       <ul>
-        for reporter in reporters.all { <Missed reporter={reporter}/> }
+        for deadline in desk.shift.deadlines key deadline.reporter.name {
+          <Missed deadline={deadline}/>
+        }
       </ul>
     }
   </section>
 }
 
-view Missed(reporter: Reporter) {
-  live missed = hindsight.missed_by(desk.pile, reporter.search)
+view Missed(deadline: Deadline) {
+  live missed = hindsight.missed_by(desk.pile, deadline.reporter.search, deadline.filed)
 
   <li>
+    reporter = deadline.reporter
     if @missed.first() is some(id) {
       document = desk.pile.trove.documents[id]
       <b>"{reporter.name} missed {@missed.size.with_noun("document", "documents")}."</b>

@@ -156,6 +156,21 @@ fn Model.skip(edit self, id: Size) {
 
 fn Model.put_back(edit self, id: Size) { _ = @skipped.swap_remove(id) }
 
+// "reef" begins "reefs" too, and "recif" is only in the French.
+fn search_of(folder: Folder) -> Search { Search { query: "recif, Reef", folders: [folder] } }
+
+// All that the search should find, once everything has been read.
+fn Model.matching(self, folder: Folder) -> List<Size> {
+  ids_of(@copies(sees_all: true).filter(it => it.folder == folder))
+    .filter(id => @documents[id].language == :french and @documents[id].english != "The coral.")
+}
+
+fn Model.hits(self, folder: Folder) -> List<Size> {
+  matching = @matching(folder)
+  ids_of(@copies().filter(it => it.folder == folder))
+    .filter(id => matching.has(id) and @status(id) == :searchable)
+}
+
 fn expect_agreement(shift: Shift, model: Model) {
   (pile, copies) = (shift.pile, model.copies())
   for id in 0..model.jobs.size {
@@ -173,16 +188,10 @@ fn expect_agreement(shift: Shift, model: Model) {
     here = ids_of(copies.filter(it => it.folder == folder))
     expect pile.is_complete(folder) == here.all(id => model.status(id) is :searchable | :failed(_))
 
-    // "reef" begins "reefs" too, and "recif" is only in the French.
-    really_here = ids_of(model.copies(sees_all: true).filter(it => it.folder == folder))
-    matching = really_here.filter(
-      id => model.documents[id].language == :french and model.documents[id].english != "The coral."
-    )
-    asked = Search { query: "recif, Reef", folders: [folder] }
-    given = search.answer(pile, asked)
-    hits = here.filter(id => matching.has(id) and model.status(id) == :searchable)
+    (given, hits) = (search.answer(pile, search_of(folder)), model.hits(folder))
     expect given.hits == hits
-    expect hindsight.missed_by(pile, asked) == matching.filter(id => not hits.has(id))
+    expect hindsight.missed_by(pile, search_of(folder), none)
+      == model.matching(folder).filter(id => not hits.has(id))
 
     unread_here = here.count(id => model.status(id) != :searchable)
     expect given.blind_spot().words().list().filter_map(word => word.to_int())
@@ -222,6 +231,10 @@ test "a shift agrees with a plain model, step by step and at its end" (files: Fi
     expect_agreement(shift, model)
   }
 
+  // A reporter files for each folder here, and the work goes on.
+  filings = shelves.map(
+    folder => (folder, search.answer(shift.pile, search_of(folder)), model.hits(folder))
+  )
   for id in 0..files.size {
     shift.put_back(id)
     model.put_back(id)
@@ -240,6 +253,10 @@ test "a shift agrees with a plain model, step by step and at its end" (files: Fi
   }
 
   expect shelves.all(folder => shift.pile.is_complete(folder))
+  for (folder, filed, hits) in filings {
+    expect hindsight.missed_by(shift.pile, search_of(folder), filed)
+      == model.matching(folder).filter(id => not hits.has(id))
+  }
 }
 
 fn work(edit shift: Shift, edit model: Model, minutes: Int) {
