@@ -20,7 +20,7 @@ pub fn missed_by(pile: Pile, asked: Search, filed: Answer?) -> List<Size> {
   claim result.all_distinct(id => id)
 
   (scope, wanted) = (asked.scope(), words.terms(asked.query))
-  hits = search.answer(pile, asked).hits
+  hits = (filed else search.answer(pile, asked)).hits
   var missed = List<Size>()
   for location in pile.trove.locations {
     id = location.document
