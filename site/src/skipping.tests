@@ -60,6 +60,10 @@ fn waiting(tab: BrowserTab, stage: Str) -> Text {
 
 fn ready(tab: BrowserTab, place: Int) -> Text { text(tab, ".saved > li:nth-child({place}) .ready") }
 
+fn blind_spot(tab: BrowserTab, place: Int) -> Text {
+  text(tab, ".saved > li:nth-child({place}) .blind-spot")
+}
+
 test "skipping a zip file of permits takes it out of every figure, until it's put back" {
   set_time_limit(120s)
   tab = open_paused()
@@ -69,7 +73,8 @@ test "skipping a zip file of permits takes it out of every figure, until it's pu
   expect waiting(tab, "open") == "50 waiting"
   expect text(tab, ".legend [data-tone=expected] dd") == "1,651"
   expect text(tab, ".finish") == "About 17 h 56 min to go, which is Tue 04:06."
-  expect ready(tab, 2).contains("at Tue 04:00.") and ready(tab, 3).contains("at Mon 21:12.")
+  expect ready(tab, 2).contains("at Tue 04:00, but not complete: 1 file was skipped.")
+  expect ready(tab, 3).contains("at Mon 21:12.")
 
   zip.press(tab, "Put back")
   tab.hover(css("h1"))
@@ -84,12 +89,14 @@ test "Lucía doesn't wait for the holiday photos, and promoting her folders does
   tab = open_paused()
   zip = tile_in(opening_pile(), :legal, "holiday-photos.zip")
   zip.press(tab, "Skip")
-  expect ready(tab, 4).starts_with("Ready in about 11 h 9 min, at Mon 21:19.")
+  expect ready(tab, 4)
+    .starts_with("Ready in about 11 h 9 min, at Mon 21:19, but not complete: 1 file was skipped.")
   expect text(tab, ".standings li:nth-child(4) .standing") == "Running late"
   expect ready(tab, 2).contains("at Tue 04:47.")
   tab.click("“Nightjar”")
   tab.click("Promote folders")
-  expect text(tab, ".results .ready").starts_with("Ready in about 3 h 10 min, at Mon 13:20.")
+  expect text(tab, ".results .ready")
+    .starts_with("Ready in about 3 h 10 min, at Mon 13:20, but not complete: 1 file was skipped.")
   expect text(tab, ".standings li:nth-child(4) .standing") == "On course"
   expect zip.caption(tab) == "Skipped"
 }
@@ -258,4 +265,63 @@ test "with only a skipped file left, the deadlines are met, but nothing is calle
   wait(5s)
   expect text(tab, ".ending h2").starts_with("Every folder is complete")
   expect ready(tab, 3) == "Ready now." and tab.is_visible("Show what the reporters missed")
+}
+
+test "the figures that six skipped zip files have shrunk say what they leave out" {
+  set_time_limit(180s)
+  (tab, pile) = (open_paused(), opening_pile())
+  zips = names(pile, pile.known_in([:dakar_permits]))
+    .filter(name => name.ends_with(".zip"))
+    .map(name => tile_in(pile, :dakar_permits, name))
+  for zip in zips { zip.press(tab, "Skip") }
+  left_out = "That leaves out 6 skipped files, which may hold more."
+  moussas = [
+    "75 known documents remain unread in these folders, and 470 elsewhere. About 299 more are expected here. {left_out}",
+    "Ready in about 13 h 57 min, at Tue 00:07, but not complete: 6 files were skipped.",
+  ]
+  expect [blind_spot(tab, 2), ready(tab, 2)] == moussas
+  expect text(tab, ".caveat")
+    == "Unopened files probably hold 1,471 more, so the real share is nearer 16%. {left_out}"
+  expect not text(tab, ".saved > li:nth-child(3)").contains("skip")
+  tab.click("“sludge reef”")
+  expect tab.texts(css(".results .blind-spot, .results .ready")) == moussas
+
+  tab.click("Saved searches")
+  for zip in zips { zip.press(tab, "Put back") }
+  expect not text(tab, ".saved, .overview").contains("skip")
+}
+
+test "a skipped scan holds nothing more, but it isn't complete" {
+  set_time_limit(120s)
+  (tab, pile) = (open_paused(), opening_pile())
+  for name in ["cargo-2018-763.zip", "scan-2014-331.tif"] {
+    tile_in(pile, :dakar_permits, name).press(tab, "Skip")
+  }
+
+  expect blind_spot(tab, 5)
+    == "545 known documents remain unread. About 1,651 more are expected here. That leaves out 1 skipped file, which may hold more."
+  expect ready(tab, 5)
+    == "Ready in about 17 h 56 min, at Tue 04:06, but not complete: 2 files were skipped. 5 failed, and 5 can be retried."
+}
+
+test "no estimate leaves out a file that was opened before it was skipped" {
+  set_time_limit(120s)
+  tab = open_paused()
+  tile_in(opening_pile(), :hamburg_server, "voss-581.img").press(tab, "Skip")
+  expect not tab.screen().contains("That leaves out")
+  expect ready(tab, 3)
+    == "Ready in about 11 h 49 min, at Mon 21:59, but not complete: 1 file was skipped. 2 failed, and 2 can be retried."
+}
+
+test "where no number is expected, a skipped file is just one of the unopened ones" {
+  set_time_limit(120s)
+  tab = open_practice()
+  tile_in(practice_pile(), :finance, "private.zip").press(tab, "Skip")
+  expect ready(tab, 4).starts_with("Ready in at least ")
+    and ready(tab, 4).ends_with(", but not complete: 1 file was skipped.")
+  expect not tab.screen().contains("That leaves out")
+  run_out(tab)
+  expect blind_spot(tab, 4)
+    == "1 known document remains unread in these folders, and 2 elsewhere. 1 unopened file may hold more."
+  expect ready(tab, 4) == "Nothing left to wait for, but not complete: 1 file was skipped."
 }
