@@ -1,4 +1,5 @@
 // The answer to the page's title, in words and as a bar.
+import ./caveats
 import ./desk
 import ./tally { percent }
 import ./trove { Stage }
@@ -11,28 +12,13 @@ pub view Overview() {
       <p class="share">"{percent(desk.totals.searchable, @known)}%"</p>
       <div>
         <h2>"of the {@known.with_commas()} documents we know about are searchable."</h2>
-        <p class="caveat">{caveat()}</p>
+        <p class="caveat">
+          {caveats.real_share(desk.outlook.hidden(), desk.outlook.unguessable(), desk.totals)}
+        </p>
       </div>
     </div>
     <Breakdown/>
   </section>
-}
-
-fn caveat() -> Text {
-  hidden = desk.outlook.hidden()
-  unguessable = desk.outlook.unguessable()
-  share = percent(desk.totals.searchable, desk.totals.known() + hidden)
-  if unguessable > 0 {
-    files = unguessable.with_noun("unopened file has", "unopened files have")
-    return "The real share may be far lower: {files} nothing to be compared with yet."
-  }
-
-  if hidden > 0 {
-    return "Unopened files probably hold {hidden.with_commas()} more, so the real share is nearer {share}%."
-  }
-
-  if desk.totals.unopened == 0 { return "Every file has been opened, so the total is final." }
-  "{desk.totals.unopened.with_noun("file is", "files are")} still unopened, and may hold more."
 }
 
 // The tone picks a color in the style sheet, which the folders' tiles share.

@@ -94,3 +94,21 @@ pub fn Readiness.sentence(self, minute: Int) -> Text {
     :unstaffed(stage) => "Not ready until someone is on “{stage.title}”."
   }
 }
+
+// Nobody is promised a time for folders that a skipped file will keep from being complete, without
+// being told how many there are.
+pub proof fn a_ready_time_counts_the_skipped_files(
+  pile: Pile,
+  workers: [Worker],
+  outlook: Forecast,
+  scope: [Folder],
+  minute: Int,
+) {
+  spec files = pile.known_in(scope).count(id => pile.status(id) is :skipped(_))
+  claim if files > 0
+      and of(pile, workers, outlook, scope) returns ready
+      and ready is not :unstaffed(_)
+      and ready.sentence(minute) returns said {
+    said.ends_with(", but not complete: {files.with_noun("file was", "files were")} skipped.")
+  }
+}

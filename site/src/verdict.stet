@@ -1,4 +1,5 @@
 // Every search's result is stated by this view, so none can be shown without its blind spot.
+import ./caveats { beyond }
 import ./desk
 import ./search { Answer, Search }
 
@@ -21,21 +22,11 @@ pub view Verdict(asked: Search, answer: Answer, children: view()) {
       <span class="unread" class.any={@counts.unread > 0} style.flex-grow={@counts.unread}></span>
       <span class="beyond" style.flex-grow={@hidden else 0}></span>
     </div>
-    <p class="blind-spot">"{answer.blind_spot()}{beyond(@hidden, @counts.unopened)}"</p>
+    <p class="blind-spot">"{answer.blind_spot()}{beyond(@hidden, @counts)}"</p>
     <p class="ready">
       "{@ready.sentence(desk.shift.minute)}{failures(@counts.failed, @retryable)}"
     </p>
   </div>
-}
-
-// What can be said of the documents that aren't even known yet.
-fn beyond(hidden: Int?, unopened: Int) -> Text {
-  if hidden is some(count) and count > 0 {
-    return " About {count.with_noun("more is", "more are")} expected here."
-  }
-
-  if unopened == 0 { return "" }
-  " {unopened.with_noun("unopened file", "unopened files")} may hold more."
 }
 
 // Ready isn't the same as read.

@@ -1,14 +1,6 @@
 import test_tabs { css }
 import ./steps { open_paused, open_practice, search_in, step, text }
 
-test "the sentence about what isn't known yet agrees with its number" {
-  expect beyond(1, 3) == " About 1 more is expected here."
-  expect beyond(1200, 3) == " About 1,200 more are expected here."
-  expect beyond(0, 1) == " 1 unopened file may hold more."
-  expect beyond(none, 2) == " 2 unopened files may hold more."
-  expect beyond(0, 0) == ""
-}
-
 test "every search says when it will be ready, after its blind spot" with test_tabs {
   tab = open_paused()
   expect tab.texts(css(".saved .blind-spot + .ready")) == [
