@@ -8,7 +8,7 @@ import ./tally { Tally, percent }
 // folders, if there's anything to go by.
 pub fn beyond(hidden: Int?, counts: Tally) -> Text {
   if hidden is some(count) and count > 0 {
-    return " About {count.with_noun("more is", "more are")} expected here."
+    return " About {count.with_noun("more is", "more are")} expected here.{left_out(counts)}"
   }
 
   if counts.unopened == 0 { return "" }
@@ -25,11 +25,16 @@ pub fn real_share(hidden: Int, unguessable: Int, totals: Tally) -> Text {
   }
 
   if hidden > 0 {
-    return "Unopened files probably hold {hidden.with_commas()} more, so the real share is nearer {share}%."
+    return "Unopened files probably hold {hidden.with_commas()} more, so the real share is nearer {share}%.{left_out(totals)}"
   }
 
   if totals.unopened == 0 { return "Every file has been opened, so the total is final." }
   "{totals.unopened.with_noun("file is", "files are")} still unopened, and may hold more."
+}
+
+fn left_out(counts: Tally) -> Text {
+  if counts.skipped_unopened == 0 { return "" }
+  " That leaves out {counts.skipped_unopened.with_noun("skipped file", "skipped files")}, which may hold more."
 }
 
 // Whether the sentences end by counting the files in these folders that were skipped unopened. If
@@ -63,4 +68,9 @@ pub proof fn skipping_never_hides_a_blind_spot(pile: Pile, asked: Search, hidden
   claim if search.answer(pile, asked) returns given and beyond(hidden, given.tally) returns said {
     said.ends_with(" may hold more.")
   }
+
+  known = pile.known_in(asked.scope())
+  prove known.has(id)
+  count_range(known, other => pile.status(other) == :skipped(:open))
+  count_range(known, other => not pile.status(other).is_opened())
 }

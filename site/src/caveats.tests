@@ -5,6 +5,7 @@ fn unopened(files: Size) -> Tally {
     skipped: 0,
     waiting: [files, 0, 0, 0],
     unopened: files,
+    skipped_unopened: 0,
     unread: files,
   }
 }

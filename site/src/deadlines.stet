@@ -56,8 +56,8 @@ pub fn Deadline.standing(self, ready: Readiness, minute: Int) -> Standing {
     (some(given), _) => if given.tally.to_go() > 0 { Standing.missed } else { :met }
     (none, :unstaffed(_)) => :late
     (none, :now | :only_skipped(_)) => if minute > @due { :late } else { :on_course }
-    (none, :about(wait)) => if minute + wait > @due { :late } else { :on_course }
-    (none, :at_least(wait)) => if minute + wait > @due { :late } else { :too_soon }
+    (none, :about(wait, _)) => if minute + wait > @due { :late } else { :on_course }
+    (none, :at_least(wait, _)) => if minute + wait > @due { :late } else { :too_soon }
   }
 
   if @filed is not none {
@@ -66,7 +66,7 @@ pub fn Deadline.standing(self, ready: Readiness, minute: Int) -> Standing {
 
   wait = ready.wait() else return :late
   if minute + wait > @due { return :late }
-  if ready is :at_least(_) { :too_soon } else { :on_course }
+  if ready is :at_least(_, _) { :too_soon } else { :on_course }
 }
 
 pub fn Deadline.is_missed(self) -> Bool { @filed is some(given) and given.tally.to_go() > 0 }

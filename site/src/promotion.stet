@@ -30,8 +30,8 @@ fn is_late(deadline: Deadline, run: Shift, outlook: Forecast) -> Bool {
 // `minute` is the time on the clock.
 pub fn Price.sentences(self, minute: Int) -> Text {
   gain = match @ready {
-    :about(wait) => "It would be ready at about {clock_text(minute + wait)}. "
-    :at_least(wait) => "It would be ready at {clock_text(minute + wait)} or later. "
+    :about(wait, _) => "It would be ready at about {clock_text(minute + wait)}. "
+    :at_least(wait, _) => "It would be ready at {clock_text(minute + wait)} or later. "
     :now | :only_skipped(_) | :unstaffed(_) => ""
   }
 

@@ -11,14 +11,14 @@ import ./trove { Stage }
 pub type Readiness =
   | now
   | only_skipped(files: Int)
-  | about(minutes: Int)
-  | at_least(minutes: Int)
+  | about(minutes: Int, skipped: Int)
+  | at_least(minutes: Int, skipped: Int)
   | unstaffed(Stage)
 
 pub fn of(pile: Pile, workers: [Worker], outlook: Forecast, scope: [Folder]) -> Readiness {
   claim (result == :now) == every folder in scope { pile.is_complete(folder) }
   claim (result is :now | :only_skipped(_)) == not any folder in scope { pile.has_work_in(folder) }
-  claim if result is :only_skipped(files) {
+  claim if result is :only_skipped(files) | :about(_, files) | :at_least(_, files) {
     files == pile.known_in(scope).count(id => pile.status(id) is :skipped(_))
   }
 
@@ -36,8 +36,8 @@ pub fn of(pile: Pile, workers: [Worker], outlook: Forecast, scope: [Folder]) -> 
     }
   }
 
+  skipped = pile.known_in(scope).count(id => pile.status(id) is :skipped(_))
   if own.is_empty() {
-    skipped = pile.known_in(scope).count(id => pile.status(id) is :skipped(_))
     proof count_range(pile.known_in(scope), id => pile.status(id) is :skipped(_))
     return if skipped == 0 { :now } else { :only_skipped(skipped) }
   }
@@ -63,7 +63,7 @@ pub fn of(pile: Pile, workers: [Worker], outlook: Forecast, scope: [Folder]) -> 
   }
 
   prove every id in pile.known_in(scope) { own.has(id) or staffing.minutes_to_go(pile, id) == 0 }
-  if line_work.is_too_low { :at_least(wait) } else { :about(wait) }
+  if line_work.is_too_low { :at_least(wait, skipped) } else { :about(wait, skipped) }
 }
 
 // The line of waiting documents, cut after the last of these.
@@ -79,7 +79,7 @@ fn line_through(pile: Pile, own: [Size]) -> List<Size> {
 pub fn Readiness.wait(self) -> Int? {
   match self {
     :now | :only_skipped(_) => 0
-    :about(minutes) | :at_least(minutes) => minutes
+    :about(minutes, _) | :at_least(minutes, _) => minutes
     :unstaffed(_) => none
   }
 }
@@ -88,11 +88,18 @@ pub fn Readiness.wait(self) -> Int? {
 pub fn Readiness.sentence(self, minute: Int) -> Text {
   match self {
     :now => "Ready now."
-    :only_skipped(files) => "Nothing left to wait for, but not complete: {files.with_noun("file was", "files were")} skipped."
-    :about(wait) => "Ready in about {duration_text(wait)}, at {clock_text(minute + wait)}."
-    :at_least(wait) => "Ready in at least {duration_text(wait)}, at {clock_text(minute + wait)}."
+    :only_skipped(files) => "Nothing left to wait for{but_for(files)}."
+    :about(wait, skipped) =>
+      "Ready in about {duration_text(wait)}, at {clock_text(minute + wait)}{but_for(skipped)}."
+    :at_least(wait, skipped) =>
+      "Ready in at least {duration_text(wait)}, at {clock_text(minute + wait)}{but_for(skipped)}."
     :unstaffed(stage) => "Not ready until someone is on “{stage.title}”."
   }
+}
+
+fn but_for(skipped: Int) -> Text {
+  if skipped == 0 { return "" }
+  ", but not complete: {skipped.with_noun("file was", "files were")} skipped"
 }
 
 // Nobody is promised a time for folders that a skipped file will keep from being complete, without

@@ -20,21 +20,21 @@ test "a search waits for what's ahead of it in line, at the stages that it needs
   workers = crew_at(Stage.all)
 
   // Lisbon has 8 minutes of scans. The chairman's mailbox is ahead of it, and needs no reading.
-  expect ready(pile, workers, [:lisbon_files]) == :at_least(8)
-  expect ready(pile, workers, [:chairman]) == :at_least(8 + 1)
-  expect ready(pile, workers, [:finance]) == :at_least(8 + 3 + 3)
+  expect ready(pile, workers, [:lisbon_files]) == :at_least(8, 0)
+  expect ready(pile, workers, [:chairman]) == :at_least(8 + 1, 0)
+  expect ready(pile, workers, [:finance]) == :at_least(8 + 3 + 3, 0)
   expect ready(pile, workers, [:legal]) == :now
   pile.set_priority(:lisbon_files, :high)
-  expect ready(pile, workers, [:lisbon_files]) == :about(8)
+  expect ready(pile, workers, [:lisbon_files]) == :about(8, 0)
   pile.set_priority(:finance, :urgent)
-  expect ready(pile, workers, [:finance]) == :at_least(3 + 3)
+  expect ready(pile, workers, [:finance]) == :at_least(3 + 3, 0)
 }
 
 test "only an empty stage that the search needs holds it up, and the earliest is named" {
   pile = practice_pile()
   expect ready(pile, crew_at([:index]), [:lisbon_files]) == :unstaffed(:scan)
   expect ready(pile, crew_at([:index]), Folder.all) == :unstaffed(:open)
-  expect ready(pile, crew_at([:open, :index]), [:finance]) == :at_least(14)
+  expect ready(pile, crew_at([:open, :index]), [:finance]) == :at_least(14, 0)
   expect ready(pile, [], [:legal]) == :now
 }
 
@@ -53,18 +53,18 @@ test "a part of a minute makes a stage count, but alone it needs no worker" {
   settle(edit pile, ["full", "scan"])
 
   // One email in five held a scan, so the last one should need 0.4 minutes of reading.
-  expect ready(pile, crew_at(Stage.all), [:laptops]) == :about(40)
+  expect ready(pile, crew_at(Stage.all), [:laptops]) == :about(40, 0)
   settle(edit pile, ["long"])
-  expect ready(pile, crew_at([:open, :index]), [:laptops]) == :about(5)
+  expect ready(pile, crew_at([:open, :index]), [:laptops]) == :about(5, 0)
 }
 
 test "no search waits for a skipped file, but its folder isn't ready" {
   var pile = practice_pile()
   workers = crew_at(Stage.all)
   pile.skip(id_of(pile, "voss.mbox"))
-  expect ready(pile, workers, [:finance]) == :at_least(3 + 3)
+  expect ready(pile, workers, [:finance]) == :at_least(3 + 3, 0)
   expect ready(pile, [], [:chairman]) == :only_skipped(1)
-  expect ready(pile, workers, [:lisbon_files]) == :about(8)
+  expect ready(pile, workers, [:lisbon_files]) == :about(8, 0)
 }
 
 // A slow model of the rule. `nudge` is added before rounding, since a sum that should end in
@@ -98,7 +98,7 @@ fn model(pile: Pile, workers: [Worker], scope: [Folder], nudge: F64) -> Readines
     id => pile.status(id) == :waiting(:open) and not opened.has(pile.trove.documents[id].kind)
   )
   wait = waits.max() else panic("it has a document of its own")
-  if is_blind { :at_least(wait) } else { :about(wait) }
+  if is_blind { :at_least(wait, skipped) } else { :about(wait, skipped) }
 }
 
 fn left(pile: Pile, id: Size, stage: Stage) -> Int {
@@ -176,7 +176,7 @@ fn expect_the_finishing_time(pile: Pile, workers: [Worker]) {
   if all is :unstaffed(stage) {
     expect stage == staffing.slowest(pile, workers, outlook.minutes)
   } else {
-    expect (all is :at_least(_)) == (outlook.unguessable() > 0)
+    expect (all is :at_least(_, _)) == (outlook.unguessable() > 0)
   }
 }
 

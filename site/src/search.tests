@@ -5,8 +5,15 @@ test "before anything is read, a search finds nothing and says why" {
   given = answer(practice_pile(), Search { query: "Halcyon" })
   expect given.headline() == "No hits"
   expect given.blind_spot() == "8 known documents remain unread."
-  expect given.tally
-    == Tally { searchable: 0, failed: 0, skipped: 0, waiting: [4, 3, 0, 1], unopened: 4, unread: 8 }
+  expect given.tally == Tally {
+    searchable: 0,
+    failed: 0,
+    skipped: 0,
+    waiting: [4, 3, 0, 1],
+    unopened: 4,
+    skipped_unopened: 0,
+    unread: 8,
+  }
 }
 
 test "a duplicate is one hit, in either language, and failed files still count as unread" {

@@ -11,6 +11,8 @@ pub data Tally {
   waiting: List<Size>,
   // The unread files that may hold others, which no count of known documents can include.
   unopened: Size,
+  // Those of them that were skipped, which the estimate leaves out.
+  skipped_unopened: Size,
   unread: Size,
 }
 
@@ -22,6 +24,7 @@ pub fn of(pile: Pile, ids: [Size]) -> Tally {
   claim result.skipped == ids.count(id => pile.status(id) is :skipped(_))
   claim result.unopened
     == ids.count(id => pile.status(id) is :waiting(:open) | :failed(:open) | :skipped(:open))
+  claim result.skipped_unopened == ids.count(id => pile.status(id) == :skipped(:open))
   claim every stage: Stage {
     result.waiting[stage.step] == ids.count(id => pile.status(id) == :waiting(stage))
   }
@@ -40,6 +43,7 @@ pub fn of(pile: Pile, ids: [Size]) -> Tally {
     skipped: ids.count(id => pile.status(id) is :skipped(_)),
     waiting: Stage.all.map(stage => ids.count(id => pile.status(id) == :waiting(stage))),
     unopened: ids.count(id => not pile.status(id).is_opened()),
+    skipped_unopened: ids.count(id => pile.status(id) == :skipped(:open)),
     unread: ids.size - searchable,
   }
 }
