@@ -1,8 +1,17 @@
-// Shortcuts for the tests that use the practice trove.
+// Shortcuts for the tests that use the practice trove or the first one.
+import ./invent
 import ./pile { Pile }
 import ./practice
+import ./shift { Shift }
 
 pub fn practice_pile() -> Pile { Pile(practice.trove()) }
+
+// The first trove at Mon 10:10.
+pub fn opening_pile() -> Pile {
+  var opening = Shift(invent.trove(1))
+  opening.advance(130)
+  opening.pile
+}
 
 pub fn id_of(pile: Pile, name: Str) -> Size {
   pile.trove.documents.find_where(document => document.name == name) else panic("no such document")

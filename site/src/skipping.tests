@@ -1,20 +1,11 @@
 // Skipping a file and putting it back, on the page.
 import test_tabs { BrowserTab, css, wait }
 import ./folders { Folder }
-import ./helpers { names, practice_pile }
-import ./invent
+import ./helpers { names, opening_pile, practice_pile }
 import ./pile { Pile }
-import ./shift { Shift }
 import ./steps { open_paused, open_practice, run_out, step, text }
 
 with test_tabs
-
-// The first trove at Mon 10:10.
-fn opening_pile() -> Pile {
-  var opening = Shift(invent.trove(1))
-  opening.advance(130)
-  opening.pile
-}
 
 // A document's tile, by its place in its folder's picture.
 data Tile { name: Text, folder: Folder, position: Int }
