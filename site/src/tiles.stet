@@ -20,6 +20,10 @@ fn tone_of(id: Size) -> Text {
 // The picture is for the pointer. The keyboard reaches the same documents by the folder's tree.
 pub view Tiles(known: List<Size>, hidden: Int) {
   var pointed: Int? = none
+
+  // What was highlighted when the pointer was let go. A click can't go by its own position, which
+  // the browser rounds, and a finger has left the picture by the time that its click comes.
+  var chosen: Size? = none
   live tones = known.map(id => tone_of(id)) + List.filled(hidden, "expected")
   live grid = mosaic.grid_for(@tones.size, if desk.is_practice { 3 } else { 14 })
   live pointed_id: Size? = if @pointed is some(position) { known.get(position) } else { none }
@@ -34,9 +38,11 @@ pub view Tiles(known: List<Size>, hidden: Int) {
       class.pointing={@pointed_id is not none}
       viewBox="0 0 {@grid.columns} {@grid.rows}"
       role="presentation"
+      on.pointerenter={@pointed = position_of(event)}
       on.pointermove={@pointed = position_of(event)}
       on.pointerleave={@pointed = none}
-      on.click={if known.get(position_of(event)) is some(id) { browsing.open_document(id) }}
+      on.pointerup={@chosen = @pointed_id}
+      on.click={if @chosen.take() is some(id) { browsing.open_document(id) }}
     >
       for tone, path in @grid.paths(@tones) key tone { <path data-tone={tone} d={path}/> }
       if @pointed is some(position) and position < known.size {
