@@ -316,3 +316,20 @@ test "where no number is expected, a skipped file is just one of the unopened on
     == "1 known document remains unread in these folders, and 2 elsewhere. 1 unopened file may hold more."
   expect ready(tab, 4) == "Nothing left to wait for, but not complete: 1 file was skipped."
 }
+
+test "a double click on Skip or Put back is one press, and two separate presses do both" {
+  set_time_limit(120s)
+  tab = open_paused()
+  tile_in(opening_pile(), :dakar_permits, "cargo-2018-763.zip").open(tab)
+  wait(1s)
+  tab.double_click("Skip")
+  expect text(tab, ".skipping b") == "Skipped" and waiting(tab, "open") == "50 waiting"
+  wait(1s)
+  tab.double_click("Put back")
+  expect waiting(tab, "open") == "51 waiting"
+  for (button, count) in [("Skip", 50), ("Put back", 51)] {
+    wait(1s)
+    tab.click(button)
+    expect waiting(tab, "open") == "{count} waiting"
+  }
+}
