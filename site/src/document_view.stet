@@ -2,6 +2,7 @@
 import icons { Icon }
 import widgets/dialog
 import ./browsing
+import ./clicks
 import ./desk
 import ./marked { Marked }
 import ./progress { Progress }
@@ -47,6 +48,21 @@ pub view DocumentDialog(id: Size) {
 view Skipping(id: Size) {
   live is_skipped = desk.pile.status(id) is :skipped(_)
 
+  fn toggle() { if @is_skipped { desk.put_back(id) } else { desk.skip(id) } }
+
+  // A browser may report a double tap as two first clicks, so this goes by the time as well.
+  action toggle_once() {
+    skip if running
+
+    toggle()
+    await sleep(500ms)
+  }
+
+  fn press(event: PointerEvent) {
+    is_by_key = event.click_count == 0
+    if is_by_key { toggle() } else if not clicks.is_repeat(event) { toggle_once() }
+  }
+
   <p class="skipping">
     <span role="status">
       if @is_skipped {
@@ -55,7 +71,7 @@ view Skipping(id: Size) {
         "Not worth the wait? You can put it back later."
       }
     </span>
-    <button on.click={if @is_skipped { desk.put_back(id) } else { desk.skip(id) }}>
+    <button on.click={press(event)}>
       if @is_skipped { "Put back" } else { "Skip" }
     </button>
   </p>

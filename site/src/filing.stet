@@ -1,5 +1,6 @@
 // What a reporter filed, and the hits that have turned up since, which may call for a correction.
 import icons { Icon }
+import ./clicks
 import ./desk
 import ./document_view { DocumentLink }
 import ./reporters { Reporter }
@@ -18,7 +19,7 @@ pub view Filing(reporter: Reporter, filed: Answer, answer: Answer) {
           class="small"
           aria-label="List them for {reporter.name}"
           aria-expanded={@is_listed}
-          on.click={@is_listed = not @is_listed}
+          on.click={if not clicks.is_repeat(event) { @is_listed = not @is_listed }}
         >
           "List them"
           <Icon name={if @is_listed { icons.chevron_up } else { icons.chevron_down }}/>
