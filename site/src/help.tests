@@ -1,4 +1,4 @@
-import test_tabs { css, wait }
+import test_tabs { BrowserTab, css, wait }
 import ./steps { open_practice, text }
 
 with test_tabs
@@ -35,4 +35,30 @@ test "the help opens and closes" {
   expect text(tab, ".help li:last-child").starts_with("Watch the deadlines.")
   tab.click("Back to the desk")
   expect not tab.is_visible("You’re the data editor")
+}
+
+fn is_in_sight(tab: BrowserTab, selector: Str) -> Bool {
+  (box, dialog) = (tab.bounding_box(css(selector)), tab.bounding_box(css("dialog")))
+  0.0 <= dialog.y <= box.y <= dialog.y + dialog.height - box.height
+}
+
+test "the help opens at its top, even after it has been scrolled" {
+  set_time_limit(120s)
+  (width, height) = each((390, 800), (1366, 650))
+  tab = open_practice()
+  tab.resize(width, height)
+  for is_by_key in [false, true] {
+    if is_by_key { tab.press("?") } else { tab.click("How it works") }
+    expect text(tab, ".help > h2") == "You’re the data editor" and is_in_sight(tab, ".help > h2")
+    tab.scroll_by(css(".help"), 0.0, 2000.0)
+    wait(1s)
+    expect not is_in_sight(tab, ".help > h2")
+    tab.click("Back to the desk")
+    wait(1s)
+  }
+
+  tab.click("How it works")
+  expect is_in_sight(tab, ".help > h2")
+  tab.press("escape")
+  expect tab.count(css("dialog")) == 0
 }
