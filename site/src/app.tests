@@ -1,5 +1,5 @@
 import test_tabs { css, open_tab, wait }
-import ./steps { open_practice, run_out, step, text, weight }
+import ./steps { is_in_sight, open_practice, run_out, step, text, weight }
 
 with test_tabs
 
@@ -63,6 +63,22 @@ test "every tab fits a phone" {
 
   tab.click("“Halcyon”")
   expect not tab.overflows_horizontally(css("html"))
+}
+
+test "every dialog opens with its heading in sight, however small the window is" {
+  set_time_limit(180s)
+  tab = open_practice()
+  run_out(tab)
+  tab.type("Search the trove", "tanker")
+  for (width, height) in [(320, 300), (390, 800), (800, 360), (1366, 650), (1920, 1080)] {
+    tab.resize(width, height)
+    for opener in ["contrato.tif", "Finance drive", "How it works"] {
+      tab.press_in(opener, "enter")
+      wait(1s)
+      expect is_in_sight(tab, "dialog h2:first-child")
+      tab.press("escape")
+    }
+  }
 }
 
 test "random use never breaks the page" {

@@ -1,5 +1,5 @@
-import test_tabs { BrowserTab, css, wait }
-import ./steps { open_practice, text }
+import test_tabs { css, wait }
+import ./steps { is_in_sight, open_practice, text }
 
 with test_tabs
 
@@ -35,11 +35,6 @@ test "the help opens and closes" {
   expect text(tab, ".help li:last-child").starts_with("Watch the deadlines.")
   tab.click("Back to the desk")
   expect not tab.is_visible("You’re the data editor")
-}
-
-fn is_in_sight(tab: BrowserTab, selector: Str) -> Bool {
-  (box, dialog) = (tab.bounding_box(css(selector)), tab.bounding_box(css("dialog")))
-  0.0 <= dialog.y <= box.y <= dialog.y + dialog.height - box.height
 }
 
 test "the help opens at its top, even after it has been scrolled" {

@@ -41,3 +41,9 @@ pub fn weight(tab: BrowserTab, selector: Str) -> Int? {
   (_, amount) = (try tab.attribute(css(selector), "style")).cut(':')
   (try amount).replace(";", "").trim().to_int()
 }
+
+// Whether a part of the one open dialog is scrolled into its view.
+pub fn is_in_sight(tab: BrowserTab, selector: Str) -> Bool {
+  (box, dialog) = (tab.bounding_box(css(selector)), tab.bounding_box(css("dialog")))
+  0.0 <= dialog.y <= box.y <= dialog.y + dialog.height - box.height
+}
