@@ -34,7 +34,8 @@ pub fn press(event: KeyEvent) {
 pub view Help() {
   if @is_open {
     <dialog.Dialog class="help" aria-label="How it works" on.close={@is_open = false}>
-      <h2>"You’re the data editor"</h2>
+      // The focus would otherwise start on the button at the bottom, and scroll down to it.
+      <h2 tabindex="-1" autofocus>"You’re the data editor"</h2>
       <p>
         "A shipping company’s records have leaked, and reporters in five countries are already"
         " searching them. Twelve workers open the files, read the scans, translate and index. Each"
