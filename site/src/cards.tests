@@ -21,6 +21,16 @@ fn picked(picks: [Pick]) -> List<Search> {
 
 fn with_cards(searches: [Search]) -> List<Search> { searches.filter(it => it.query != "€") }
 
+test "two removals, undone oldest first, may come back in another order" {
+  [paint, wages, fuel] =
+    ["paint", "wages", "fuel"].map(query => Search { query }) else panic("there are three")
+  var saved: List<Search> = [paint, wages, fuel]
+  removed =
+    [wages, paint].map(card => (copy card, remove(edit saved, card) else panic("it's there")))
+  for (card, below) in removed { put_back(edit saved, card, below) }
+  expect saved == [wages, paint, fuel]
+}
+
 test "a bin removes its own card, and Undo puts it back, whatever is saved meanwhile" (
   picks: [Pick; 5],
   bin: Pick,

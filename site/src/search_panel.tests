@@ -42,6 +42,19 @@ test "a search can be narrowed to a folder, and still counts what's unread elsew
   expect text(tab, ".folder h3, .key i") == "It leaves out 11 folders. | Panama mail"
 }
 
+test "an emptied search box keeps its folders, and Escape clears both" {
+  tab = open_practice()
+  run_out(tab)
+  search_in(tab, "fuel", "Panama mail")
+  tab.type("Search the trove", "")
+  tab.type("Search the trove", "halcyon")
+  expect text(tab, ".hits .link") == "contrato.tif"
+  tab.type("Search the trove", "")
+  tab.press("escape")
+  tab.type("Search the trove", "halcyon")
+  expect text(tab, ".hits .link") == "ledger.xlsx | contrato.tif"
+}
+
 test "a word that's only in the original language is shown there" {
   tab = open_practice()
   run_out(tab)
