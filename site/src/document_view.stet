@@ -48,7 +48,9 @@ pub view DocumentDialog(id: Size) {
 view Skipping(id: Size) {
   live is_skipped = desk.pile.status(id) is :skipped(_)
 
-  fn toggle() { if @is_skipped { desk.put_back(id) } else { desk.skip(id) } }
+  fn toggle() {
+    if @is_skipped { desk.put_back(id) } else { desk.skip(id) }
+  }
 
   // A browser may report a double tap as two first clicks, so this goes by the time as well.
   action toggle_once() {
