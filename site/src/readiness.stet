@@ -62,7 +62,12 @@ pub fn of(pile: Pile, workers: [Worker], outlook: Forecast, scope: [Folder]) -> 
     wait = max(wait, staffing.minutes_to_go(pile, id))
   }
 
-  prove every id in pile.known_in(scope) { own.has(id) or staffing.minutes_to_go(pile, id) == 0 }
+  prove every id in pile.known_in(scope) {
+    own.has(id) or staffing.minutes_to_go(pile, id) == 0
+  } by {
+    staffing.only_a_waiting_file_has_minutes_to_go(pile, id)
+  }
+
   if line_work.is_too_low { :at_least(wait, skipped) } else { :about(wait, skipped) }
 }
 

@@ -36,6 +36,11 @@ pub fn minutes_to_go(pile: Pile, id: Size) -> Int {
   Stage.all.sum(stage => minutes_left(pile, id, stage))
 }
 
+pub proof fn only_a_waiting_file_has_minutes_to_go(pile: Pile, id: Size) {
+  require id < pile.progress.size
+  claim pile.status(id) is :waiting(_) or minutes_to_go(pile, id) == 0
+}
+
 pub fn slowest(pile: Pile, workers: [Worker], minutes: [Int]) -> Stage {
   Stage.all.max_by(stage => time_at(stage, pile, workers, minutes) else Int.max_value()) else :open
 }
