@@ -1,6 +1,6 @@
 // The buttons whose second press undoes the first.
 import test_tabs { BrowserTab, css, wait }
-import ./steps { open_practice, run_out, text }
+import ./steps { click_in_place, open_practice, run_out, text }
 
 with test_tabs
 
@@ -77,8 +77,7 @@ test "two quick presses anywhere on Skip or Put back are one, by mouse or by fin
           tab.finger_up()
         } else {
           tab.point_at(dialog, x, y)
-          tab.pointer_down()
-          tab.pointer_up()
+          click_in_place(tab)
         }
 
         wait(200ms)

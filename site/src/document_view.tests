@@ -1,13 +1,9 @@
-import test_tabs { BrowserTab, css }
+import test_tabs { css }
+import ./helpers { practice_pile }
 import ./steps { open_practice, run_out, step, text }
+import ./tile_steps { tile_in }
 
 with test_tabs
-
-fn click_first_tile(tab: BrowserTab, folder: Str) {
-  tab.point_at(css("[data-folder={folder}] .tiles"), 0.5, 0.5)
-  tab.pointer_down()
-  tab.pointer_up()
-}
 
 test "a duplicate lists every location, and the priority that it inherits" {
   tab = open_practice()
@@ -26,7 +22,7 @@ test "a duplicate lists every location, and the priority that it inherits" {
 test "a tile opens its document, which gives nothing away while it's unread" {
   tab = open_practice()
   step(tab, 4)
-  click_first_tile(tab, "lisbon_files")
+  tile_in(practice_pile(), :lisbon_files, "contrato.tif").open(tab)
   expect text(tab, "dialog hgroup > *") == "contrato.tif | Portuguese scan, 2 pages"
   expect text(tab, ".route small") == "done | to do | to do"
   expect text(tab, ".transcript") == "Unread (to translate). No search can see it."

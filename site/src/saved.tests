@@ -1,6 +1,6 @@
 import json
 import test_tabs { BrowserTab, css, open_tab, role, wait }
-import ./steps { open_practice, run_out, step, text }
+import ./steps { click_in_place, open_practice, run_out, step, text }
 
 with test_tabs
 
@@ -93,8 +93,7 @@ test "a double click on a bin removes just that search" {
 fn click_twice_in_one_place(tab: BrowserTab, target: Str) {
   tab.point_at(target, 5.0, 5.0)
   for _ in 0..2 {
-    tab.pointer_down()
-    tab.pointer_up()
+    click_in_place(tab)
     wait(200ms)
   }
 }

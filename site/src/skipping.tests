@@ -1,49 +1,10 @@
 // Skipping a file and putting it back, on the page.
 import test_tabs { BrowserTab, css, wait }
-import ./folders { Folder }
 import ./helpers { names, opening_pile, practice_pile }
-import ./pile { Pile }
 import ./steps { open_paused, open_practice, run_out, step, text }
+import ./tile_steps { Tile, tile_in }
 
 with test_tabs
-
-// A document's tile, by its place in its folder's picture.
-data Tile { name: Text, folder: Folder, position: Int }
-
-fn tile_in(pile: Pile, folder: Folder, name: Str) -> Tile {
-  position = names(pile, pile.known_in([folder])).find(name) else panic("no such tile")
-  Tile { name, folder, position }
-}
-
-// Points at the tile, and returns the status in its caption.
-fn Tile.caption(self, tab: BrowserTab) -> Text {
-  picture = css("[data-folder={@folder.name}] .tiles")
-  view_box = tab.attribute(picture, "viewBox") else panic("a picture has one")
-  columns = view_box.words().list().filter_map(it => it.to_int())[2]
-  tab.point_at(picture, F64(@position % columns) + 0.5, F64(@position / columns) + 0.5)
-  expect text(tab, ".caption b") == @name
-  text(tab, ".caption span")
-}
-
-fn Tile.open(self, tab: BrowserTab) {
-  _ = @caption(tab)
-  tab.pointer_down()
-  tab.pointer_up()
-}
-
-// Presses a button in the document's dialog.
-fn Tile.press(self, tab: BrowserTab, button: Str) {
-  @open(tab)
-  tab.click(button)
-  tab.click("Close the document")
-}
-
-fn Tile.buttons(self, tab: BrowserTab) -> Text {
-  @open(tab)
-  labels = text(tab, "dialog.document p button")
-  tab.click("Close the document")
-  labels
-}
 
 fn waiting(tab: BrowserTab, stage: Str) -> Text {
   text(tab, ".stage[data-tone={stage}] .work").cut(',').0

@@ -24,6 +24,12 @@ pub fn search_in(tab: BrowserTab, query: Str, folder: Str) {
   tab.click(role(:option, folder))
 }
 
+// Clicks whatever is under the pointer, without moving it.
+pub fn click_in_place(tab: BrowserTab) {
+  tab.pointer_down()
+  tab.pointer_up()
+}
+
 pub fn step(tab: BrowserTab, minutes: Int) {
   for _ in 0..minutes { tab.click("Step one minute") }
 }

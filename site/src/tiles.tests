@@ -1,19 +1,12 @@
 import random
 import test_tabs { BrowserTab, css }
 import ./helpers { names, opening_pile }
-import ./steps { open_paused, open_practice, text }
+import ./steps { click_in_place, open_paused, open_practice, text }
+import ./tile_steps { picture }
 
 with test_tabs
 
-fn picture(folder: Folder) -> Text { css("[data-folder={folder.name}] .tiles") }
-
-// Clicks without moving the pointer, and returns the name of the document that opens, if any.
-fn click_in_place(tab: BrowserTab) -> Text {
-  tab.pointer_down()
-  tab.pointer_up()
-  close_document(tab)
-}
-
+// Returns the name of the document that was open, which is empty if none was.
 fn close_document(tab: BrowserTab) -> Text {
   name = text(tab, "dialog h2")
   if not name.is_empty() { tab.press("escape") }
@@ -27,7 +20,8 @@ test "on a fine screen, a click at a tile's very edge opens that tile" {
   for (x, y, name) in [(5.02, 5.5, "scan-2015-752.tif"), (5.5, 7.02, "scan-2024-388.tif")] {
     tab.point_at(picture(:lisbon_files), x, y)
     expect text(tab, ".caption b") == name
-    expect click_in_place(tab) == name
+    click_in_place(tab)
+    expect close_document(tab) == name
   }
 }
 
@@ -61,7 +55,8 @@ test "on any screen, a click opens the document that's highlighted, and nothing 
     tab.point_at(picture(:lisbon_files), spot.x, spot.y)
     expect text(tab, ".caption b") == spot.name
     expect tab.count(css(".tiles .cursor")) == if spot.name.is_empty() { 0 } else { 1 }
-    expect click_in_place(tab) == spot.name
+    click_in_place(tab)
+    expect close_document(tab) == spot.name
   }
 }
 
@@ -82,7 +77,9 @@ test "a click follows the highlight when new files move the tiles along" {
   tab.point_at(picture(:finance), 2.5, 0.5)
   expect text(tab, ".caption b") == "private.zip"
   for _ in 0..3 { tab.press("s") }
-  expect text(tab, ".caption b") == "ledger.xlsx" and click_in_place(tab) == "ledger.xlsx"
+  expect text(tab, ".caption b") == "ledger.xlsx"
+  click_in_place(tab)
+  expect close_document(tab) == "ledger.xlsx"
 }
 
 test "once its dialog has closed, a tile can be opened again without moving the pointer" {
@@ -90,6 +87,7 @@ test "once its dialog has closed, a tile can be opened again without moving the 
   tab.point_at(picture(:lisbon_files), 1.5, 0.5)
   for _ in 0..2 {
     expect test_tabs.becomes_true(1s, () => text(tab, ".caption b") == "fax.tif")
-    expect click_in_place(tab) == "fax.tif"
+    click_in_place(tab)
+    expect close_document(tab) == "fax.tif"
   }
 }
