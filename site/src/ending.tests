@@ -1,5 +1,5 @@
 import test_tabs { BrowserTab, css, open_tab, wait }
-import ./steps { open_paused, open_practice, run_out, step, text }
+import ./steps { card, open_paused, open_practice, run_out, step, text }
 
 with test_tabs
 
@@ -50,7 +50,7 @@ test "a reporter who filed every hit missed nothing" {
     "Lucía missed nothing in the folders searched.",
     "Tom missed 1 document. water-damaged.tif says: Senator Quill has agreed to the terms.",
   ]
-  expect text(tab, ".saved > li:nth-child(4) .filed b") == "Filed: 1 hit."
+  expect card(tab, "Lucía", ".filed b") == "Filed: 1 hit."
 }
 
 test "with no steering, the hits that turned up after a filing were missed" {
@@ -77,7 +77,7 @@ test "the full-size trove can be played to its end" {
   expect text(tab, ".clock, .ending h2")
     == "Mon 23:03 | Every folder is complete, after 15 h 3 min."
   expect tab.count(css(".outlook.complete")) == 12
-  expect text(tab, ".saved li:nth-child(4) .found strong") == "No hits"
+  expect card(tab, "Lucía", ".found strong") == "No hits"
   for _ in 0..2 {
     tab.click("Retry them")
     wait(10s)
@@ -85,7 +85,7 @@ test "the full-size trove can be played to its end" {
 
   expect text(tab, ".saved .found strong").ends_with("1 hit | No hits")
   beyond_repair = text(tab, ".legend [data-tone=failed] dd")
-  expect text(tab, ".saved li:last-child .blind-spot")
+  expect card(tab, "Tom", ".blind-spot")
     .starts_with("{beyond_repair} known documents remain unread.")
 }
 
@@ -99,9 +99,14 @@ test "with some steering all five deadlines are met, counting two that never com
     tab.click("Saved searches")
   }
 
-  times = ["Tue 00:12", "Mon 16:46", "Mon 20:02", "Mon 16:49", "Tue 00:12"]
-  for at, time in times {
-    expect tab.texts(css(".saved .ready"))[at].contains(", at {time}.")
+  for (reporter, time) in [
+    ("Inês", "Tue 00:12"),
+    ("Moussa", "Mon 16:46"),
+    ("Katrin", "Mon 20:02"),
+    ("Lucía", "Mon 16:49"),
+    ("Tom", "Tue 00:12"),
+  ] {
+    expect card(tab, reporter, ".ready").contains(", at {time}.")
   }
 
   expect text(tab, ".standings .standing")

@@ -1,5 +1,5 @@
 import test_tabs { css, role, wait }
-import ./steps { open_practice, run_out, text }
+import ./steps { card, open_practice, run_out, text }
 
 with test_tabs
 
@@ -19,7 +19,7 @@ test "failed files are listed, and a retry reopens a complete folder until its c
   run_out(tab)
   expect text(tab, "[data-folder=finance] .counts, [data-folder=finance] .outlook")
     == "6 of 6 searchable | Complete"
-  expect text(tab, ".saved li:nth-child(4) .found strong") == "1 hit"
+  expect card(tab, "Lucía", ".found strong") == "1 hit"
 }
 
 test "a file that's beyond repair stays listed, and stays in every blind spot" {
@@ -34,7 +34,7 @@ test "a file that's beyond repair stays listed, and stays in every blind spot" {
   expect text(tab, "tbody td")
     == "water-damaged.tif | Lisbon file room | Too smudged to read | 3 of 3 | Nothing left to try | "
   expect tab.is_disabled("Retry all")
-  expect text(tab, ".saved li:last-child .blind-spot") == "1 known document remains unread."
+  expect card(tab, "Tom", ".blind-spot") == "1 known document remains unread."
   tab.click("water-damaged.tif")
   expect tab.count(css(".retry button")) == 0
 }

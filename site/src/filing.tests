@@ -1,12 +1,7 @@
 import test_tabs { BrowserTab, css, wait }
-import ./steps { open_paused, open_practice, run_out, step, text }
+import ./steps { card, open_paused, open_practice, run_out, standing, step, text }
 
 with test_tabs
-
-// Part of the card at this place, counting from 1.
-fn card(tab: BrowserTab, place: Int, part: Str) -> Text {
-  text(tab, ".saved > li:nth-child({place}) {part}")
-}
 
 test "with no steering, only Katrin meets her deadline, and the filings are the same at any speed" {
   set_time_limit(300s)
@@ -23,9 +18,9 @@ test "with no steering, only Katrin meets her deadline, and the filings are the 
     "Filed: No hits. 26 known documents remain unread in these folders, and 648 elsewhere.",
     "Filed: No hits. 143 known documents remain unread.",
   ]
-  expect [1, 2, 3].map(place => card(tab, place, ".since span"))
+  expect ["Inês", "Moussa", "Katrin"].map(name => card(tab, name, ".since span"))
     == ["2 hits have turned up since.", "5 hits have turned up since.", ""]
-  expect [1, 2, 3].map(place => card(tab, place, ".found strong"))
+  expect ["Inês", "Moussa", "Katrin"].map(name => card(tab, name, ".found strong"))
     == ["12 hits", "5 hits", "7 hits"]
 
   // Inês's list leaves out the ten that she had.
@@ -43,7 +38,7 @@ test "a reporter with nothing to wait for still files at the deadline, and not b
   step(tab, 4)
   expect tab.count(css(".filed")) == 0
   step(tab, 5)
-  expect card(tab, 2, ".standing") == "Deadline met"
+  expect card(tab, "Moussa", ".standing") == "Deadline met"
   expect text(tab, ".filed")
     == "Filed: No hits. 0 known documents remain unread in these folders, and 7 elsewhere."
 }
@@ -60,29 +55,30 @@ fn retry_for_lucia(minute: Int) -> BrowserTab {
 test "a retry after 13 minutes gets Lucía her hit at the last minute" {
   tab = retry_for_lucia(13)
   expect text(tab, ".results .ready") == "Ready in about 7 min, at Mon 08:20."
-  expect text(tab, ".standings li:nth-child(4) .standing") == "On course"
+  expect standing(tab, "Lucía") == "On course"
   expect text(tab, ".legend [data-tone=failed] dd, .legend [data-tone=open] dd") == "1 | 2"
   tab.click("Saved searches")
   run_out(tab)
-  expect card(tab, 4, ".standing") == "Deadline met"
-  expect card(tab, 4, ".filed b") == "Filed: 1 hit." and tab.count(css(".since")) == 0
+  expect card(tab, "Lucía", ".standing") == "Deadline met"
+  expect card(tab, "Lucía", ".filed b") == "Filed: 1 hit." and tab.count(css(".since")) == 0
 }
 
 test "a minute later she misses her deadline, and the hit turns up afterward" {
   tab = retry_for_lucia(14)
   expect text(tab, ".results .ready") == "Ready in about 7 min, at Mon 08:21."
-  expect text(tab, ".standings li:nth-child(4) .standing") == "Running late"
+  expect standing(tab, "Lucía") == "Running late"
   tab.click("Saved searches")
 
   // The retry has reopened the Finance drive, which Inês searches too.
-  expect card(tab, 1, ".ready").starts_with("Ready in about 7 min")
-  expect card(tab, 1, ".standing") == "Deadline met"
+  expect card(tab, "Inês", ".ready").starts_with("Ready in about 7 min")
+  expect card(tab, "Inês", ".standing") == "Deadline met"
   run_out(tab)
-  expect [1, 4].map(place => card(tab, place, ".standing")) == ["Deadline met", "Deadline missed"]
-  expect card(tab, 4, ".filed")
+  expect ["Inês", "Lucía"].map(name => card(tab, name, ".standing"))
+    == ["Deadline met", "Deadline missed"]
+  expect card(tab, "Lucía", ".filed")
     == "Filed: No hits. 2 known documents remain unread in these folders, and 2 elsewhere."
   expect text(tab, ".ending .met") == "4 of 5 deadlines were met."
-  expect card(tab, 4, ".found strong") == "1 hit"
+  expect card(tab, "Lucía", ".found strong") == "1 hit"
   expect text(tab, ".since span") == "1 hit has turned up since." and text(tab, ".later") == ""
   tab.click("List them for Lucía")
   expect text(tab, ".later .link") == "memo.pdf"

@@ -4,7 +4,7 @@ import ./deadlines
 import ./folders { Priority }
 import ./forecast
 import ./practice
-import ./steps { open_paused, text }
+import ./steps { card, open_paused, standing, text }
 import ./trove { Stage }
 
 test "a price gives the time if there is one, and names everyone who would pay" {
@@ -59,10 +59,9 @@ test "promoting Moussa's folders shows first that Katrin would pay" with test_ta
   tab.click("Promote folders")
   expect text(tab, ".results .ready") == "Ready in about 5 h 57 min, at Mon 16:07."
   expect tab.is_disabled("Promote folders") and tab.count(css(".price")) == 0
-  expect tab.texts(css(".standings .standing"))[1..3] == ["On course", "Running late"]
+  expect standing(tab, "Moussa") == "On course" and standing(tab, "Katrin") == "Running late"
   tab.click("Saved searches")
-  expect text(tab, ".saved li:nth-child(3) .ready")
-    .starts_with("Ready in about 13 h 5 min, at Mon 23:15.")
+  expect card(tab, "Katrin", ".ready").starts_with("Ready in about 13 h 5 min, at Mon 23:15.")
 }
 
 test "a price has no time while a stage is empty, and all folders have no price" with test_tabs {

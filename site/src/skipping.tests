@@ -1,19 +1,13 @@
 // Skipping a file and putting it back, on the page.
 import test_tabs { BrowserTab, css, wait }
 import ./helpers { names, opening_pile, practice_pile }
-import ./steps { open_paused, open_practice, run_out, step, text }
+import ./steps { card, open_paused, open_practice, run_out, standing, step, text }
 import ./tile_steps { Tile, tile_in }
 
 with test_tabs
 
 fn waiting(tab: BrowserTab, stage: Str) -> Text {
   text(tab, ".stage[data-tone={stage}] .work").cut(',').0
-}
-
-fn ready(tab: BrowserTab, place: Int) -> Text { text(tab, ".saved > li:nth-child({place}) .ready") }
-
-fn blind_spot(tab: BrowserTab, place: Int) -> Text {
-  text(tab, ".saved > li:nth-child({place}) .blind-spot")
 }
 
 test "skipping a zip file of permits takes it out of every figure, until it's put back" {
@@ -25,8 +19,9 @@ test "skipping a zip file of permits takes it out of every figure, until it's pu
   expect waiting(tab, "open") == "50 waiting"
   expect text(tab, ".legend [data-tone=expected] dd") == "1,651"
   expect text(tab, ".finish") == "About 17 h 56 min to go, which is Tue 04:06."
-  expect ready(tab, 2).contains("at Tue 04:00, but not complete: 1 file was skipped.")
-  expect ready(tab, 3).contains("at Mon 21:12.")
+  expect card(tab, "Moussa", ".ready")
+    .contains("at Tue 04:00, but not complete: 1 file was skipped.")
+  expect card(tab, "Katrin", ".ready").contains("at Mon 21:12.")
 
   zip.press(tab, "Put back")
   tab.hover(css("h1"))
@@ -41,15 +36,15 @@ test "Lucía doesn't wait for the holiday photos, and promoting her folders does
   tab = open_paused()
   zip = tile_in(opening_pile(), :legal, "holiday-photos.zip")
   zip.press(tab, "Skip")
-  expect ready(tab, 4)
+  expect card(tab, "Lucía", ".ready")
     .starts_with("Ready in about 11 h 9 min, at Mon 21:19, but not complete: 1 file was skipped.")
-  expect text(tab, ".standings li:nth-child(4) .standing") == "Running late"
-  expect ready(tab, 2).contains("at Tue 04:47.")
+  expect standing(tab, "Lucía") == "Running late"
+  expect card(tab, "Moussa", ".ready").contains("at Tue 04:47.")
   tab.click("“Nightjar”")
   tab.click("Promote folders")
   expect text(tab, ".results .ready")
     .starts_with("Ready in about 3 h 10 min, at Mon 13:20, but not complete: 1 file was skipped.")
-  expect text(tab, ".standings li:nth-child(4) .standing") == "On course"
+  expect standing(tab, "Lucía") == "On course"
   expect zip.caption(tab) == "Skipped"
 }
 
@@ -197,8 +192,9 @@ test "with only a skipped file left, the deadlines are met, but nothing is calle
     "Not every folder is complete: 1 file was skipped, and can be put back.",
   ]
   expect text(tab, ".outlook") == "Not complete | Complete | Complete | Complete"
-  expect ready(tab, 3) == "Nothing left to wait for, but not complete: 1 file was skipped."
-  expect text(tab, ".standings li:nth-child(3) .standing") == "On course"
+  expect card(tab, "Katrin", ".ready")
+    == "Nothing left to wait for, but not complete: 1 file was skipped."
+  expect standing(tab, "Katrin") == "On course"
 
   // The retries take the clock past Katrin's deadline, and open every file but the skipped one.
   for _ in 0..2 {
@@ -206,8 +202,8 @@ test "with only a skipped file left, the deadlines are met, but nothing is calle
     wait(5s)
   }
 
-  expect text(tab, ".standings li:nth-child(3) .standing") == "Deadline met"
-  expect text(tab, ".saved > li:nth-child(3) .blind-spot")
+  expect standing(tab, "Katrin") == "Deadline met"
+  expect card(tab, "Katrin", ".blind-spot")
     == "1 known document remains unread in these folders, and 1 elsewhere. 1 unopened file may hold more."
   expect text(tab, ".caveat") == "1 file is still unopened, and may hold more."
   expect not tab.is_visible("Show what the reporters missed")
@@ -216,7 +212,8 @@ test "with only a skipped file left, the deadlines are met, but nothing is calle
   expect tab.count(css(".ending")) == 0
   wait(5s)
   expect text(tab, ".ending h2").starts_with("Every folder is complete")
-  expect ready(tab, 3) == "Ready now." and tab.is_visible("Show what the reporters missed")
+  expect card(tab, "Katrin", ".ready") == "Ready now."
+    and tab.is_visible("Show what the reporters missed")
 }
 
 test "the figures that six skipped zip files have shrunk say what they leave out" {
@@ -231,10 +228,10 @@ test "the figures that six skipped zip files have shrunk say what they leave out
     "75 known documents remain unread in these folders, and 470 elsewhere. About 299 more are expected here. {left_out}",
     "Ready in about 13 h 57 min, at Tue 00:07, but not complete: 6 files were skipped.",
   ]
-  expect [blind_spot(tab, 2), ready(tab, 2)] == moussas
+  expect [card(tab, "Moussa", ".blind-spot"), card(tab, "Moussa", ".ready")] == moussas
   expect text(tab, ".caveat")
     == "Unopened files probably hold 1,471 more, so the real share is nearer 16%. {left_out}"
-  expect not text(tab, ".saved > li:nth-child(3)").contains("skip")
+  expect not card(tab, "Katrin").contains("skip")
   tab.click("“sludge reef”")
   expect tab.texts(css(".results .blind-spot, .results .ready")) == moussas
 
@@ -250,9 +247,9 @@ test "a skipped scan holds nothing more, but it isn't complete" {
     tile_in(pile, :dakar_permits, name).press(tab, "Skip")
   }
 
-  expect blind_spot(tab, 5)
+  expect card(tab, "Tom", ".blind-spot")
     == "545 known documents remain unread. About 1,651 more are expected here. That leaves out 1 skipped file, which may hold more."
-  expect ready(tab, 5)
+  expect card(tab, "Tom", ".ready")
     == "Ready in about 17 h 56 min, at Tue 04:06, but not complete: 2 files were skipped. 5 failed, and 5 can be retried."
 }
 
@@ -261,7 +258,7 @@ test "no estimate leaves out a file that was opened before it was skipped" {
   tab = open_paused()
   tile_in(opening_pile(), :hamburg_server, "voss-581.img").press(tab, "Skip")
   expect not tab.screen().contains("That leaves out")
-  expect ready(tab, 3)
+  expect card(tab, "Katrin", ".ready")
     == "Ready in about 11 h 49 min, at Mon 21:59, but not complete: 1 file was skipped. 2 failed, and 2 can be retried."
 }
 
@@ -269,13 +266,14 @@ test "where no number is expected, a skipped file is just one of the unopened on
   set_time_limit(120s)
   tab = open_practice()
   tile_in(practice_pile(), :finance, "private.zip").press(tab, "Skip")
-  expect ready(tab, 4).starts_with("Ready in at least ")
-    and ready(tab, 4).ends_with(", but not complete: 1 file was skipped.")
+  expect card(tab, "Lucía", ".ready").starts_with("Ready in at least ")
+    and card(tab, "Lucía", ".ready").ends_with(", but not complete: 1 file was skipped.")
   expect not tab.screen().contains("That leaves out")
   run_out(tab)
-  expect blind_spot(tab, 4)
+  expect card(tab, "Lucía", ".blind-spot")
     == "1 known document remains unread in these folders, and 2 elsewhere. 1 unopened file may hold more."
-  expect ready(tab, 4) == "Nothing left to wait for, but not complete: 1 file was skipped."
+  expect card(tab, "Lucía", ".ready")
+    == "Nothing left to wait for, but not complete: 1 file was skipped."
 }
 
 test "a double click on Skip or Put back is one press, and two separate presses do both" {

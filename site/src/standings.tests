@@ -1,5 +1,5 @@
 import test_tabs { css }
-import ./steps { open_paused, open_practice, run_out, step, text }
+import ./steps { open_paused, open_practice, run_out, standing, step, text }
 
 with test_tabs
 
@@ -24,11 +24,11 @@ test "the practice trove has its own deadlines, and your own searches have none"
   tab.click("Saved searches")
   expect text(tab, ".saved .due") == "Mon 08:10 | Mon 08:05 | Mon 08:12 | Mon 08:20 | Mon 08:30"
   expect tab.count(css(".saved li:first-child .due")) == 0
-  expect tab.texts(css(".standings .standing"))[..2] == ["Too soon to tell", "On course"]
+  expect standing(tab, "Inês") == "Too soon to tell" and standing(tab, "Moussa") == "On course"
   step(tab, 4)
-  expect text(tab, ".standings li:nth-child(2) .standing") == "On course"
+  expect standing(tab, "Moussa") == "On course"
   step(tab, 1)
-  expect text(tab, ".standings li:nth-child(2) .standing") == "Deadline met"
+  expect standing(tab, "Moussa") == "Deadline met"
 }
 
 fn expect_all_in_sight(tab: test_tabs.BrowserTab) {

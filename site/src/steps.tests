@@ -42,6 +42,22 @@ pub fn run_out(tab: BrowserTab) {
 
 pub fn text(tab: BrowserTab, selector: Str) -> Text { tab.texts(css(selector)).join(" | ") }
 
+// Part of a reporter's card, or with no part all of it.
+pub fn card(tab: BrowserTab, reporter: Str, part: Str = "") -> Text {
+  text(tab, ".saved > li:nth-child({place_of(tab, ".saved .owner", reporter)}) {part}")
+}
+
+// How a reporter stands, in the row of deadlines.
+pub fn standing(tab: BrowserTab, reporter: Str) -> Text {
+  text(tab, ".standings li:nth-child({place_of(tab, ".standings li", reporter)}) .standing")
+}
+
+// Which of these elements begins with the reporter's name, counting from 1 as CSS does.
+fn place_of(tab: BrowserTab, selector: Str, reporter: Str) -> Int {
+  at = tab.texts(css(selector)).find_where(it => it.starts_with(reporter))
+  (at else panic("no such reporter")) + 1
+}
+
 // The share of a bar that one of its parts is given.
 pub fn weight(tab: BrowserTab, selector: Str) -> Int? {
   (_, amount) = (try tab.attribute(css(selector), "style")).cut(':')

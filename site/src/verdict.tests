@@ -1,5 +1,5 @@
 import test_tabs { css }
-import ./steps { open_paused, open_practice, search_in, step, text }
+import ./steps { card, open_paused, open_practice, search_in, step, text }
 
 test "every search says when it will be ready, after its blind spot" with test_tabs {
   tab = open_paused()
@@ -36,11 +36,10 @@ test "with everyone on Index, a search names the first stage that it needs" with
 
 test "a ready time is an “at least” until there's something to compare with" with test_tabs {
   tab = open_practice()
-  expect tab.texts(css(".saved .ready"))[..2]
-    == ["Ready in at least 7 min, at Mon 08:07.", "Ready now."]
+  expect card(tab, "Inês", ".ready") == "Ready in at least 7 min, at Mon 08:07."
+  expect card(tab, "Moussa", ".ready") == "Ready now."
   step(tab, 9)
-  expect tab.texts(css(".saved .ready"))[2..4] == [
-    "Ready in about 1 min, at Mon 08:10.",
-    "Ready in about 3 min, at Mon 08:12. 1 failed, and 1 can be retried.",
-  ]
+  expect card(tab, "Katrin", ".ready") == "Ready in about 1 min, at Mon 08:10."
+  expect card(tab, "Lucía", ".ready")
+    == "Ready in about 3 min, at Mon 08:12. 1 failed, and 1 can be retried."
 }
