@@ -1,6 +1,6 @@
 import ./crew
 import ./drawn { File, all_known, model_pages, model_share, pile_of, shelves, twin_of }
-import ./helpers { id_of, practice_pile, settle, settle_all }
+import ./helpers { id_of, opening_pile, practice_pile, settle, settle_all }
 import ./invent
 import ./practice
 import ./trove { Trove }
@@ -112,7 +112,7 @@ fn translating(pile: Pile) -> Int { of(pile).minutes[Stage.translate.step] }
 test "expected pages need translating as often as the known ones in their group of folders" {
   // rios.mbox should hold 4 pages, as voss.mbox did. Of Lisbon's 4 pages, 2 are in Portuguese.
   expect translating(worked_on(practice.trove(), 9)) == 2
-  expect translating(worked_on(invent.trove(1), 130)) == 2196
+  expect translating(opening_pile()) == 2196
 }
 
 test "in any pile, the translating that remains is what a slow model expects" (files: [File; 10]) {

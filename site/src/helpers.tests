@@ -6,12 +6,18 @@ import ./shift { Shift }
 
 pub fn practice_pile() -> Pile { Pile(practice.trove()) }
 
-// The first trove at Mon 10:10.
-pub fn opening_pile() -> Pile {
-  var opening = Shift(invent.trove(1))
-  opening.advance(130)
-  opening.pile
+// Mon 10:10, when the page opens a full-size trove.
+pub const opening_minute = 130
+
+// A full-size trove at that minute, with no deadlines.
+pub fn opening_shift(seed: Int) -> Shift {
+  var opening = Shift(invent.trove(seed))
+  opening.advance(opening_minute)
+  opening
 }
+
+// The first trove, as the page opens it.
+pub fn opening_pile() -> Pile { opening_shift(1).pile }
 
 pub fn id_of(pile: Pile, name: Str) -> Size {
   pile.trove.documents.find_where(document => document.name == name) else panic("no such document")

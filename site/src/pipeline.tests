@@ -1,5 +1,5 @@
-import test_tabs { BrowserTab, css, open_tab, wait }
-import ./steps { open_practice, run_out, step, text }
+import test_tabs { BrowserTab, css, wait }
+import ./steps { open_paused, open_practice, run_out, step, text }
 
 with test_tabs
 
@@ -76,8 +76,7 @@ test "a mailbox from Panama is expected to need translating, though the chairman
 }
 
 test "the first trove opens with twelve hours of translating to do" {
-  tab = open_tab("/")
-  tab.click("Pause")
+  tab = open_paused()
   expect text(tab, ".stage[data-tone=translate] .work") == "43 waiting, ~12 h 12 min left"
   expect text(tab, ".finish") == "About 18 h 42 min to go, which is Tue 04:52."
   expect text(tab, ".caveat").starts_with("Unopened files probably hold 1,687 more,")
@@ -85,8 +84,7 @@ test "the first trove opens with twelve hours of translating to do" {
 
 test "every name has room inside its circle" {
   set_time_limit(120s)
-  tab = open_tab("/")
-  tab.click("Pause")
+  tab = open_paused()
   (circles, names) = (tab.bounding_boxes(css(".worker")), tab.bounding_boxes(css(".worker span")))
   expect names.size == 12
 

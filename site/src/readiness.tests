@@ -3,7 +3,7 @@ import ./drawn {
 }
 import ./folders { Priority }
 import ./forecast
-import ./helpers { id_of, practice_pile, settle }
+import ./helpers { id_of, opening_shift, practice_pile, settle }
 import ./invent
 import ./reporters
 import ./shift { Shift }
@@ -201,8 +201,7 @@ test "that holds all through a full-size run, with promotions and retries" {
 // The promised wait and the real one for each reporter who has folders of their own, from a trove's
 // opening minute. If `is_promoted`, each is for a run in which just their folders were promoted.
 fn promised_and_real(seed: Int, is_promoted: Bool) -> List<(Int, Int)> {
-  var opening = Shift(invent.trove(seed))
-  opening.advance(130)
+  opening = opening_shift(seed)
   reporters.all.filter(it => not it.search.is_everywhere()).map(reporter => {
     scope = reporter.search.scope()
     var run = copy opening

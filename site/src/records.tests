@@ -1,5 +1,5 @@
-import test_tabs { css, open_tab }
-import ./steps { open_practice, run_out, step, text }
+import test_tabs { css }
+import ./steps { open_paused, open_practice, run_out, step, text }
 
 with test_tabs
 
@@ -42,8 +42,7 @@ test "the estimate shows its working" {
 
 // Each duplicate in the practice trove has two copies, so that can't tell a count from a constant.
 test "in a full-size trove, the tab and a document's own dialog agree on its copies" {
-  tab = open_tab("/")
-  tab.click("Pause")
+  tab = open_paused()
   tab.click("Duplicates")
   copies = tab.texts(css("tbody td:nth-child(2)")).filter_map(cell => cell.to_int())
   expect copies[0] > 2 and copies == copies.sorted().reversed() and copies.all(count => count > 1)
@@ -53,8 +52,7 @@ test "in a full-size trove, the tab and a document's own dialog agree on its cop
 }
 
 test "duplicates sort by how urgent they are, and not by how that's spelled" {
-  tab = open_tab("/")
-  tab.click("Pause")
+  tab = open_paused()
   for folder in ["Hamburg server", "Chairman’s mail", "Chairman’s mail"] {
     tab.click("Promote {folder}")
   }

@@ -1,5 +1,5 @@
 import test_tabs { css, open_tab, role, wait }
-import ./steps { open_practice, run_out, search_in, step, text, weight }
+import ./steps { open_paused, open_practice, run_out, search_in, step, text, weight }
 
 with test_tabs
 
@@ -120,16 +120,14 @@ test "a search of all but one folder says what's unread in that one, and still d
 }
 
 test "a hit quotes the sentence that has the query's words" {
-  tab = open_tab("/")
-  tab.click("Pause")
+  tab = open_paused()
   tab.type("Search the trove", "the reef")
   expect text(tab, ".hits .link") == "crew-209.pdf"
   expect text(tab, ".hits p").ends_with(" dumped its sludge at night, near the reef.")
 }
 
 test "a sum that a document doesn't group is found however the query groups it" {
-  tab = open_tab("/")
-  tab.click("Pause")
+  tab = open_paused()
   expect text(tab, ".clock") == "Mon 10:10"
   for query in ["66700", "66,700", "66.700", "66 700"] {
     tab.type("Search the trove", query)

@@ -1,5 +1,4 @@
-import ./helpers { id_of }
-import ./invent
+import ./helpers { id_of, opening_shift }
 import ./practice
 import ./deadlines
 
@@ -60,8 +59,7 @@ test "skipping a file and putting it straight back changes nothing" {
 
 test "a full-size run ends without its skipped files, and loses nothing once they're put back" {
   set_time_limit(120s)
-  var plain = Shift(invent.trove(1))
-  plain.advance(130)
+  var plain = opening_shift(1)
   var steered = copy plain
   skipped = crew.line(plain.pile).filter(id => id % 3 == 0)
   for id in skipped { steered.skip(id) }

@@ -1,7 +1,6 @@
 import ./crew { starting_crew }
 import ./forecast
-import ./helpers { practice_pile }
-import ./invent
+import ./helpers { opening_minute, opening_shift, practice_pile }
 import ./shift { Shift }
 import ./folders { Folder }
 
@@ -49,9 +48,8 @@ fn promised_finish(shift: Shift) -> Int {
 // has the spread over more troves, some of which are further out.
 test "the finishing time is near the real one, and within ten minutes once all is opened" {
   set_time_limit(120s)
-  var shift = Shift(invent.trove(each(1..=6)))
+  var shift = opening_shift(each(1..=6))
   is_balanced = each(false, true)
-  shift.advance(130)
   if is_balanced {
     shift.workers = balanced(shift.workers, forecast.of(shift.pile).minutes)
   }
@@ -63,17 +61,17 @@ test "the finishing time is near the real one, and within ten minutes once all i
 
   real = shift.minute
   expect Folder.all.all(folder => shift.pile.is_complete(folder)) and opened_at < real - 60
-  expect (at_first - real).abs() * 100 <= (real - 130) * if is_balanced { 20 } else { 15 }
+  expect (at_first - real).abs() * 100
+    <= (real - opening_minute) * if is_balanced { 20 } else { 15 }
   expect (once_opened - real).abs() <= 10
 }
 
 test "balancing trove 38 allows for the translating that's still in its unopened files" {
   set_time_limit(120s)
-  var shift = Shift(invent.trove(38))
-  shift.advance(130)
+  var shift = opening_shift(38)
   shift.workers = balanced(shift.workers, forecast.of(shift.pile).minutes)
   expect headcounts(shift.workers) == [2, 4, 3, 3]
-  expect promised_finish(shift) - 130 == 11 * 60 + 46
+  expect promised_finish(shift) - opening_minute == 11 * 60 + 46
   shift.advance(10_000)
-  expect shift.minute - 130 == 12 * 60 + 41
+  expect shift.minute - opening_minute == 12 * 60 + 41
 }
