@@ -1,5 +1,6 @@
 import test_tabs { css, open_tab, wait }
-import ./steps { is_in_sight, open_practice, run_out, step, text, weight }
+import ./steps { card, is_in_sight, open_practice, run_out, step, text, weight }
+import ./tile_steps { picture_size }
 
 with test_tabs
 
@@ -15,6 +16,22 @@ test "the page opens on a trove that's being worked on, and its total keeps grow
   tab.click("16×")
   wait(1s)
   expect text(tab, ".clock") == "Mon 11:00"
+}
+
+test "Start over gives each kind of trove its own pictures, clock and deadlines" {
+  tab = open_tab("/")
+  expect picture_size(tab, :finance) == (28, 14)
+  tab.click("Start over")
+  tab.click("With a tiny practice trove")
+  wait(2s)
+  expect picture_size(tab, :finance) == (6, 3)
+  expect text(tab, ".clock") == "Mon 08:00" and card(tab, "Inês", ".due") == "Mon 08:10"
+  tab.click("Start over")
+  tab.click("With a new trove")
+  expect picture_size(tab, :finance) == (28, 14)
+  expect text(tab, ".clock") == "Mon 10:10" and card(tab, "Inês", ".due") == "Mon 23:30"
+  wait(2s)
+  expect text(tab, ".clock") == "Mon 10:15"
 }
 
 test "the overview counts each document once, by how far it has come" {

@@ -1,9 +1,10 @@
-// The buttons whose second press undoes the first.
+// Which presses count, on each kind of button. saved.tests has the bins.
 import test_tabs { BrowserTab, css, wait }
-import ./steps { click_in_place, open_practice, run_out, text }
+import ./steps { click_in_place, open_paused, open_practice, run_out, text }
 
 with test_tabs
 
+// The buttons whose second press undoes the first.
 table Switch | selector: Str {
   pause      | ".play"
   list       | ".since button"
@@ -86,5 +87,37 @@ test "two quick presses anywhere on Skip or Put back are one, by mouse or by fin
       expect tab.texts(button) == [label]
       wait(1s)
     }
+  }
+}
+
+test "Step, Promote and + count both halves of a double click" {
+  tab = open_paused()
+  tab.double_click("Step one minute")
+  expect text(tab, ".clock") == "Mon 10:12"
+  tab.double_click("Promote Legal drive")
+  expect text(tab, "[data-folder=legal] .level") == "Urgent"
+  tab.double_click("Add a worker to Index")
+  expect tab.count(css(".stage[data-tone=index] .worker")) == 5
+}
+
+test "Pause and List them count two quick clicks that the browser doesn't call a double click" {
+  switch = each(Switch.pause, :list)
+  tab = switch.reach(1280)
+  first = switch.state(tab)
+  for is_back in [false, true] {
+    tab.click(css(switch.selector))
+    expect (switch.state(tab) == first) == is_back
+    wait(200ms)
+  }
+}
+
+test "Skip's half second runs from the last click that counted, and never from a key" {
+  set_time_limit(120s)
+  (tab, button) = (Switch.skip.reach(1280), css(Switch.skip.selector))
+  tab.press_in(button, "enter")
+  for label in ["Skip", "Skip", "Put back"] {
+    tab.click(button)
+    expect tab.texts(button) == [label]
+    wait(300ms)
   }
 }

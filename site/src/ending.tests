@@ -27,6 +27,21 @@ test "what was missed is only revealed once there's nothing left to retry" {
   ]
 }
 
+test "after the last retry the total is final, and the ending counts what's beyond repair" {
+  tab = open_practice()
+  run_out(tab)
+  for _ in 0..2 {
+    tab.click("Retry them")
+    run_out(tab)
+  }
+
+  expect text(tab, ".share, .lede h2") == "92% | of the 14 documents we know about are searchable."
+  expect text(tab, ".caveat") == "Every file has been opened, so the total is final."
+  expect text(tab, ".ending p")
+    == "1 file is beyond repair. A real newsroom would never learn what was lost."
+  expect text(tab, ".ending .met") == "4 of 5 deadlines were met."
+}
+
 // Runs to the end, retries for as long as it can, and returns what each reporter missed.
 fn play_out(tab: BrowserTab) -> List<Text> {
   tab.click("16×")

@@ -1,12 +1,7 @@
 import test_tabs { css }
-import ./steps { open_paused, open_practice, run_out, step, text }
+import ./steps { open_paused, open_practice, rows, run_out, step, text }
 
 with test_tabs
-
-fn rows(tab: test_tabs.BrowserTab) -> List<Text> {
-  cells = tab.texts(css("tbody td"))
-  cells.chunks(tab.count(css("thead th"))).map(row => row.join(", "))
-}
 
 test "duplicates are listed as they turn up, with the priority that they inherit" {
   tab = open_practice()

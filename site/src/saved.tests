@@ -1,6 +1,6 @@
 import json
-import test_tabs { BrowserTab, css, open_tab, role, wait }
-import ./steps { click_in_place, open_practice, run_out, step, text }
+import test_tabs { BrowserTab, css, open_tab, wait }
+import ./steps { add_folder, click_in_place, open_practice, run_out, step, text }
 
 with test_tabs
 
@@ -87,6 +87,18 @@ test "a double click on a bin removes just that search" {
   save_each(tab, ["fuel", "wages", "paint"])
   tab.double_click("Remove paint")
   expect own_searches(tab) == ["“wages”", "“fuel”"]
+}
+
+test "for half a second after a removal, every bin ignores even a key" {
+  tab = open_practice()
+  save_each(tab, ["fuel", "wages", "paint"])
+  tab.press_in("Remove paint", "enter")
+  wait(200ms)
+  tab.press_in("Remove wages", "enter")
+  expect own_searches(tab) == ["“wages”", "“fuel”"]
+  wait(1s)
+  tab.press_in("Remove wages", "enter")
+  expect own_searches(tab) == ["“fuel”"]
 }
 
 // Unlike `double_click`, this presses whatever has come to be under the pointer the second time.
@@ -218,10 +230,7 @@ test "Undo adds nothing if the search was saved again, with its folders in any o
   store(tab, [Search { query: "fee", folders: [:legal, :fleet] }])
   remove(tab, "fee")
   tab.type("Search the trove", "fee")
-  for title in ["Fleet drive", "Legal drive"] {
-    tab.type("Folders to search", title)
-    tab.click(role(:option, title))
-  }
+  for title in ["Fleet drive", "Legal drive"] { add_folder(tab, title) }
 
   tab.click("Save")
   tab.click("Saved searches")

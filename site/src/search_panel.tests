@@ -1,5 +1,5 @@
 import test_tabs { css, open_tab, role, wait }
-import ./steps { open_paused, open_practice, run_out, search_in, step, text, weight }
+import ./steps { add_folder, open_paused, open_practice, run_out, search_in, step, text, weight }
 
 with test_tabs
 
@@ -106,8 +106,7 @@ test "a search of all but one folder says what's unread in that one, and still d
   tab.type("Search the trove", "unicorn")
   for folder in Folder.all {
     if folder == :lisbon_files { continue }
-    tab.type("Folders to search", folder.title)
-    tab.click(role(:option, folder.title))
+    add_folder(tab, folder.title)
   }
 
   sentence = "5 known documents remain unread in these folders, and 3 elsewhere."

@@ -1,7 +1,7 @@
 // Skipping a file and putting it back, on the page.
 import test_tabs { BrowserTab, css, wait }
-import ./helpers { names, opening_pile, practice_pile }
-import ./steps { card, open_paused, open_practice, run_out, standing, step, text }
+import ./helpers { names, opening_pile, opening_shift, practice_pile }
+import ./steps { card, open_paused, open_practice, rows, run_out, standing, step, text }
 import ./tile_steps { Tile, tile_in }
 
 with test_tabs
@@ -274,6 +274,60 @@ test "where no number is expected, a skipped file is just one of the unopened on
     == "1 known document remains unread in these folders, and 2 elsewhere. 1 unopened file may hold more."
   expect card(tab, "Lucía", ".ready")
     == "Nothing left to wait for, but not complete: 1 file was skipped."
+}
+
+test "a skipped duplicate leaves the estimate of both its folders, and each search counts it once" {
+  set_time_limit(120s)
+  var run = opening_shift(1)
+  tab = open_paused()
+  run.advance(1)
+  step(tab, 1)
+  tile_in(run.pile, :legal, "crew-2017-744.zip").press(tab, "Skip")
+  for (folder, expected) in [("hamburg_server", 36), ("legal", 109)] {
+    expect text(tab, "[data-folder={folder}] .counts span:last-child") == "1 skipped"
+    expect text(tab, "[data-folder={folder}] .outlook") == "About {expected} more inside"
+  }
+
+  expect text(tab, ".legend [data-tone=skipped] dd") == "1"
+  for (reporter, expected) in [("Katrin", "249"), ("Lucía", "390"), ("Tom", "1,645")] {
+    expect card(tab, reporter, ".blind-spot").ends_with(
+      " About {expected} more are expected here. That leaves out 1 skipped file, which may hold more."
+    )
+  }
+
+  expect card(tab, "Tom", ".ready")
+    == "Ready in about 18 h 27 min, at Tue 04:38, but not complete: 1 file was skipped. 5 failed, and 5 can be retried."
+}
+
+test "neither a price nor a wait for a worker mentions a skipped file, but the blind spot does" {
+  set_time_limit(120s)
+  tab = open_paused()
+  tile_in(opening_pile(), :dakar_permits, "cargo-2018-763.zip").press(tab, "Skip")
+  tab.click("“sludge reef”")
+  expect text(tab, ".price")
+    == "It would be ready at about Mon 15:20. Nobody would start running late."
+  for _ in 0..9 { tab.click("Add a worker to Index") }
+  expect text(tab, ".results .blind-spot").ends_with(
+    " About 479 more are expected here. That leaves out 1 skipped file, which may hold more."
+  )
+  expect text(tab, ".results .blind-spot + .ready") == "Not ready until someone is on “Open”."
+}
+
+test "a skipped duplicate keeps both its folders from being complete, and is still listed" {
+  set_time_limit(120s)
+  tab = open_practice()
+  tile_in(practice_pile(), :finance, "payments.zip").press(tab, "Skip")
+  run_out(tab)
+  expect text(tab, ".ending h2") == "Nothing is waiting, after 11 min."
+  expect text(tab, ".folder h3")
+    == "Chairman’s mail | Lisbon file room | Finance drive | Panama mail"
+  expect text(tab, ".outlook") == "Not complete | Complete | Not complete | Complete"
+  tab.click("Duplicates")
+  expect rows(tab) == [
+    "payments.zip, 2, Chairman’s mail, Finance drive, Normal, Skipped",
+    "contrato.tif, 2, Lisbon file room, Panama mail, Normal, Searchable",
+  ]
+  expect text(tab, ".about").ends_with(" Skipping 2 copies saves 11 min of work.")
 }
 
 test "a double click on Skip or Put back is one press, and two separate presses do both" {

@@ -20,6 +20,11 @@ pub fn open_paused() -> BrowserTab {
 pub fn search_in(tab: BrowserTab, query: Str, folder: Str) {
   tab.press_in("Search the trove", "escape")
   tab.type("Search the trove", query)
+  add_folder(tab, folder)
+}
+
+// Adds a folder to the search that's open.
+pub fn add_folder(tab: BrowserTab, folder: Str) {
   tab.type("Folders to search", folder)
   tab.click(role(:option, folder))
 }
@@ -38,6 +43,12 @@ pub fn step(tab: BrowserTab, minutes: Int) {
 pub fn run_out(tab: BrowserTab) {
   tab.click("16×")
   wait(5s)
+}
+
+// The rows of the table that shows, each with its cells joined by commas.
+pub fn rows(tab: BrowserTab) -> List<Text> {
+  cells = tab.texts(css("tbody td"))
+  cells.chunks(tab.count(css("thead th"))).map(row => row.join(", "))
 }
 
 pub fn text(tab: BrowserTab, selector: Str) -> Text { tab.texts(css(selector)).join(" | ") }

@@ -1,5 +1,5 @@
 import test_tabs { BrowserTab, css }
-import ./steps { open_practice, run_out, step, text }
+import ./steps { add_folder, open_paused, open_practice, run_out, search_in, step, text }
 
 with test_tabs
 
@@ -40,4 +40,17 @@ test "failed files aren't among those that a folder has to go" {
   tab = open_practice()
   step(tab, 3)
   expect text(tab, ".outlook") == "Size unknown | 1 to go | 3 to go | Size unknown"
+}
+
+// A minute in, crew-2017-744.zip is unopened, and has been found in both folders.
+test "each folder expects something inside an unopened duplicate, and a search of both does once" {
+  tab = open_paused()
+  step(tab, 1)
+  expect text(tab, "[data-folder=hamburg_server] .outlook") == "About 39 more inside"
+  expect text(tab, "[data-folder=legal] .outlook") == "About 119 more inside"
+  search_in(tab, "rust", "Hamburg server")
+  add_folder(tab, "Legal drive")
+  expect text(tab, ".results .blind-spot").ends_with(" About 148 more are expected here.")
+  expect text(tab, ".caveat")
+    == "Unopened files probably hold 1,648 more, so the real share is nearer 15%."
 }
