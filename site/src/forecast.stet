@@ -2,22 +2,29 @@
 // never looks at a location that hasn't been found.
 import ./folders { Family, Folder }
 import ./pile { Pile }
-import ./progress { Status }
 import ./trove { Document, Kind, Location, Stage }
 
-// A number of documents, their pages, and the minutes that they need at each stage.
-data Load { documents: F64 = 0.0, pages: F64 = 0.0, minutes: [F64; 4] = [0.0; 4] }
+// A number of documents, their pages, and the minutes that they need at each stage but Translate.
+// Similar folders may be in other languages, so their minutes of translating are no guide.
+data Load {
+  documents: F64 = 0.0,
+  pages: F64 = 0.0,
+  opening: F64 = 0.0,
+  scanning: F64 = 0.0,
+  indexing: F64 = 0.0,
+}
 
 fn Load.add(edit self, other: Load, times: F64) {
   @documents += other.documents * times
   @pages += other.pages * times
-  for step in 0..4 { @minutes[step] += other.minutes[step] * times }
+  @opening += other.opening * times
+  @scanning += other.scanning * times
+  @indexing += other.indexing * times
 }
 
 // What's been seen of one kind of container. A duplicate isn't new work, so it isn't counted.
 data Sample {
   opened: Int = 0,
-  unopened: Int = 0,
   directly_inside: Load = Load {},
   kinds_inside: Map<Kind, Int> = Map(),
 }
@@ -51,21 +58,22 @@ pub type Forecast {
 }
 
 pub fn of(pile: Pile) -> Forecast {
-  copies = first_copies(pile)
-  samples = take_samples(pile, copies)
+  copies = first_copies(pile, Folder.all)
+  (samples, counts) = (take_samples(pile, copies), count_unopened(pile, copies))
   var guesses = List<Guess>()
   for family in Family.all {
     for kind in Kind.all {
       sample = samples.get((family, kind)) else continue
       one = expected_inside(samples, family, kind)
+      unopened = counts.get((family, kind)) else 0
       guesses.push(Guess {
         family,
         kind,
         opened: sample.opened,
-        unopened: sample.unopened,
+        unopened,
         basis: basis_for(samples, family, kind),
         average: one.documents,
-        documents: nearest(one.documents * F64(sample.unopened)),
+        documents: nearest(one.documents * F64(unopened)),
       })
     }
   }
@@ -78,7 +86,7 @@ pub fn of(pile: Pile) -> Forecast {
 pub type Workload {
   // Both are by stage.
   known: List<Int>,
-  expected: [F64; 4],
+  expected: List<F64>,
   // Whether one of them is an unopened file that there's nothing to compare with.
   pub readonly is_too_low: Bool,
 }
@@ -92,20 +100,17 @@ pub fn Workload.has_work_at(self, stage: Stage) -> Bool {
   @known[stage.step] > 0 or @expected[stage.step] > 0.0
 }
 
-// Name each document once. Their order doesn't matter, even to the rounding.
+// Name each document once. Their order doesn't matter, even to the rounding. The work is done once
+// for the whole pile, so an unopened duplicate goes by its first found copy in any folder.
 pub fn Forecast.workload_of(self, pile: Pile, ids: [Size]) -> Workload {
-  workload(pile, first_copies(pile), @samples, ids)
+  workload(pile, first_copies(pile, Folder.all), @samples, ids)
 }
 
 fn workload(pile: Pile, copies: [Location], samples: Samples, ids: [Size]) -> Workload {
-  unopened = Set.of(ids.filter(id => pile.status(id) == :waiting(:open)))
-  var counts = Map<(Family, Kind), Int>(), hidden = Load {}
-  for location in copies {
-    if not unopened.has(location.document) { continue }
-    kind = pile.trove.documents[location.document].kind
-    counts.get_or_insert((location.folder.family, kind), 0) += 1
-  }
-
+  wanted = Set.of(ids.filter(id => is_to_be_opened(pile, id)))
+  unopened = copies.filter(location => wanted.has(location.document))
+  counts = count_unopened(pile, unopened)
+  var hidden = Load {}
   for family in Family.all {
     for kind in Kind.all {
       count = counts.get((family, kind)) else continue
@@ -113,28 +118,48 @@ fn workload(pile: Pile, copies: [Location], samples: Samples, ids: [Size]) -> Wo
     }
   }
 
-  // Similar folders may be in other languages, so their minutes of translating are no guide.
-  hidden.minutes[Stage.translate.step] = expected_translating(pile, copies, samples, unopened)
-
   Workload {
     known: Stage.all.map(stage => {
       ids.sum(id => pile.progress[id].minutes_left(pile.trove.documents[id], stage))
     }),
-    expected: hidden.minutes,
+    expected: Stage.all.map(stage => match stage {
+      :open => hidden.opening
+      :scan => hidden.scanning
+      :translate => expected_translating(pile, copies, samples, unopened)
+      :index => hidden.indexing
+    }),
     is_too_low: counts.any((key, _) => basis_for(samples, key.0, key.1) == :nothing),
   }
 }
 
-// Each document counts once, in the first place where it's been found.
-fn first_copies(pile: Pile) -> List<Location> {
+// Each document counts once, in the first place where it's been found in these folders.
+fn first_copies(pile: Pile, scope: [Folder]) -> List<Location> {
   var copies = List<Location>(), is_counted = List.filled(pile.progress.size, false)
   for at, location in pile.trove.locations {
-    if not pile.is_found[at] or is_counted[location.document] { continue }
-    is_counted[location.document] = true
-    copies.push(location)
+    if pile.is_found[at] and not is_counted[location.document] and scope.has(location.folder) {
+      is_counted[location.document] = true
+      copies.push(location)
+    }
   }
 
   copies
+}
+
+// A file that failed to open, or was skipped unopened, is left out, since it will yield nothing
+// unless it's retried or put back.
+fn is_to_be_opened(pile: Pile, id: Size) -> Bool { pile.status(id) is :waiting(:open) }
+
+// How many of these copies are still to be opened, by their folder's family and their kind. A
+// duplicate can lie in two families, so it matters which of its copies is given.
+fn count_unopened(pile: Pile, copies: [Location]) -> Map<(Family, Kind), Int> {
+  var counts = Map<(Family, Kind), Int>()
+  for location in copies {
+    if not is_to_be_opened(pile, location.document) { continue }
+    kind = pile.trove.documents[location.document].kind
+    counts.get_or_insert((location.folder.family, kind), 0) += 1
+  }
+
+  counts
 }
 
 fn take_samples(pile: Pile, copies: [Location]) -> Samples {
@@ -143,8 +168,8 @@ fn take_samples(pile: Pile, copies: [Location]) -> Samples {
     document = pile.trove.documents[location.document]
     for family in [some(location.folder.family), none] {
       if document.kind.is_container() {
-        samples.get_or_insert((family, document.kind), Sample {})
-          .count(pile.status(location.document))
+        edit sample = samples.get_or_insert((family, document.kind), Sample {})
+        if pile.status(location.document).is_opened() { sample.opened += 1 }
       }
 
       outer = location.inside else continue
@@ -156,20 +181,13 @@ fn take_samples(pile: Pile, copies: [Location]) -> Samples {
   samples
 }
 
-// A file that failed to open, or was skipped unopened, is left out, since it will yield nothing
-// unless it's retried or put back.
-fn Sample.count(edit self, status: Status) {
-  if status.is_opened() { @opened += 1 }
-  if status == :waiting(:open) { @unopened += 1 }
-}
-
 fn Sample.add_inside(edit self, document: Document) {
   @kinds_inside.get_or_insert(document.kind, 0) += 1
   @directly_inside.documents += 1.0
   @directly_inside.pages += F64(document.page_count())
-  for stage in Stage.all {
-    @directly_inside.minutes[stage.step] += F64(document.minutes_at(stage))
-  }
+  @directly_inside.opening += F64(document.minutes_at(:open))
+  @directly_inside.scanning += F64(document.minutes_at(:scan))
+  @directly_inside.indexing += F64(document.minutes_at(:index))
 }
 
 fn basis_for(samples: Samples, family: Family, kind: Kind) -> Basis {
@@ -202,7 +220,7 @@ fn expected_inside(samples: Samples, family: Family, kind: Kind) -> Load {
 }
 
 // What's known of the folders that are in English, or of all the others together.
-data Group { pages: Int = 0, foreign_pages: Int = 0, unopened: Map<(Family, Kind), Int> = Map() }
+data Group { pages: Int = 0, foreign_pages: Int = 0 }
 
 // An unopened file's pages are expected to need translating as often as the known pages in its
 // folder's group do. Each of those takes a minute.
@@ -210,7 +228,7 @@ fn expected_translating(
   pile: Pile,
   copies: [Location],
   samples: Samples,
-  unopened: Set<Size>,
+  unopened: [Location],
 ) -> F64 {
   var english = Group {}, others = Group {}
   for location in copies {
@@ -218,18 +236,17 @@ fn expected_translating(
     edit group = if location.folder.language == :english { english } else { others }
     group.pages += document.page_count()
     if document.language != :english { group.foreign_pages += document.page_count() }
-    if unopened.has(location.document) {
-      group.unopened.get_or_insert((location.folder.family, document.kind), 0) += 1
-    }
   }
 
-  english.hidden_pages(samples) * (english.foreign_share() else 0.0)
-    + others.hidden_pages(samples) * (others.foreign_share() else 1.0)
+  in_english = unopened.filter(location => location.folder.language == :english)
+  in_others = unopened.filter(location => location.folder.language != :english)
+  hidden_pages(pile, samples, in_english) * (english.foreign_share() else 0.0)
+    + hidden_pages(pile, samples, in_others) * (others.foreign_share() else 1.0)
 }
 
-fn Group.hidden_pages(self, samples: Samples) -> F64 {
+fn hidden_pages(pile: Pile, samples: Samples, unopened: [Location]) -> F64 {
   var pages = 0.0
-  for (family, kind), count in @unopened {
+  for (family, kind), count in count_unopened(pile, unopened) {
     pages += expected_inside(samples, family, kind).pages * F64(count)
   }
 
@@ -252,26 +269,14 @@ pub fn Forecast.unguessable(self) -> Int {
 }
 
 // The documents that are expected to turn up in some folders. It's none if they have an unopened
-// file that there's nothing to compare with.
+// file that there's nothing to compare with. Unlike a workload, this goes by a duplicate's first
+// copy in these folders, since what it holds will turn up there wherever else it lies.
 pub fn Forecast.hidden_in(self, pile: Pile, scope: [Folder]) -> Int? {
   var documents = 0
-  for (family, kind), count in unopened_in(pile, scope) {
+  for (family, kind), count in count_unopened(pile, first_copies(pile, scope)) {
     if basis_for(@samples, family, kind) == :nothing { return none }
     documents += nearest(expected_inside(@samples, family, kind).documents * F64(count))
   }
 
   documents
-}
-
-fn unopened_in(pile: Pile, scope: [Folder]) -> Map<(Family, Kind), Int> {
-  var counts = Map<(Family, Kind), Int>(), counted = Set<Size>()
-  for at, location in pile.trove.locations {
-    id = location.document
-    if pile.status(id) != :waiting(:open) or not pile.is_found[at] { continue }
-    if counted.has(id) or not scope.has(location.folder) { continue }
-    counted.add(id)
-    counts.get_or_insert((location.folder.family, pile.trove.documents[id].kind), 0) += 1
-  }
-
-  counts
 }

@@ -157,3 +157,23 @@ test "until a group of folders has a known page, it goes by their language" {
   expect translating(two_zip_files(:legal, :fleet)) == 7
   expect translating(two_zip_files(:fleet, :legal)) == 0
 }
+
+test "an unopened duplicate goes by its first copy, but in a folder by its first copy there" {
+  var made = Trove()
+  for (name, letters, folder) in [("small", 1, Folder.chairman), ("large", 3, :legal)] {
+    var contents = List<Size>()
+    for _ in 0..letters {
+      contents.push(made.add(Document { name: "a", kind: :letter }))
+    }
+
+    made.file(made.add(Document { name, kind: :archive, contents }), folder)
+  }
+
+  twice = made.add(Document { name: "twice", kind: :archive })
+  for folder in [Folder.chairman, :legal] { made.file(twice, folder) }
+  var pile = Pile(made)
+  settle(edit pile, ["small", "large"])
+  expect of(pile).hidden() == 1 and of(pile).hidden_in(pile, [:chairman, :legal]) == 1
+  expect of(pile).workload_of(pile, [twice]).minutes_at(:index) == 1 + 1
+  expect of(pile).hidden_in(pile, [:legal]) == 3
+}
