@@ -19,7 +19,23 @@ pub fn headcount(crew: [Worker], stage: Stage) -> Size {
   crew.count(worker => worker.stage == stage)
 }
 
-// The known documents that wait at a stage, most urgent first, and otherwise in the folders' order.
+// The order of work: most urgent first, and otherwise in the order given. Each queue and the line
+// are put in order here, so that a ready time goes by what the workers will really do.
+fn in_order_of_work(pile: Pile, take waiting: List<Size>) -> List<Size> {
+  priorities = pile.priorities()
+  waiting.sort_by(id => -priorities[id].level)
+  waiting
+}
+
+spec fn is_most_urgent_first(pile: Pile, ids: [Size]) -> Bool {
+  every later in 0..ids.size {
+    every earlier in 0..later {
+      pile.priorities()[ids[earlier]].level >= pile.priorities()[ids[later]].level
+    }
+  }
+}
+
+// The known documents that wait at a stage. Those of equal priority are in the folders' order.
 pub fn queue(pile: Pile, stage: Stage) -> List<Size> {
   claim every id: Size {
     result.has(id) == (pile.is_known_in(id, Folder.all) and pile.status(id) == :waiting(stage))
@@ -27,35 +43,21 @@ pub fn queue(pile: Pile, stage: Stage) -> List<Size> {
 
   claim every id in result { id < pile.progress.size }
   claim result.all_distinct(id => id)
-  claim every later in 0..result.size {
-    every earlier in 0..later {
-      pile.priorities()[result[earlier]].level >= pile.priorities()[result[later]].level
-    }
-  }
+  claim is_most_urgent_first(pile, result)
 
-  priorities = pile.priorities()
-  var waiting = pile.known().filter(id => pile.status(id) == :waiting(stage))
-  waiting.sort_by(id => -priorities[id].level)
-  waiting
+  in_order_of_work(pile, pile.known().filter(id => pile.status(id) == :waiting(stage)))
 }
 
-// The queues of all the stages as one line, in that same order.
+// The queues of all the stages as one line.
 pub fn line(pile: Pile) -> List<Size> {
   claim every id: Size {
     result.has(id) == (pile.is_known_in(id, Folder.all) and pile.status(id) is :waiting(_))
   }
 
   claim result.all_distinct(id => id)
-  claim every later in 0..result.size {
-    every earlier in 0..later {
-      pile.priorities()[result[earlier]].level >= pile.priorities()[result[later]].level
-    }
-  }
+  claim is_most_urgent_first(pile, result)
 
-  priorities = pile.priorities()
-  var waiting = pile.known().filter(id => pile.status(id) is :waiting(_))
-  waiting.sort_by(id => -priorities[id].level)
-  waiting
+  in_order_of_work(pile, pile.known().filter(id => pile.status(id) is :waiting(_)))
 }
 
 // The documents that a stage's workers have in hand, one each, from the front of its queue.

@@ -1,3 +1,4 @@
+import ./drawn { File, Setup }
 import ./helpers { id_of, names, practice_pile, settle }
 
 test "each worker takes a different document from the front of the queue" {
@@ -16,6 +17,13 @@ test "a duplicate jumps the queue when its other folder is promoted" {
   expect names(pile, queue(pile, :scan))[..2] == ["receipt.tif", "contrato.tif"]
   pile.set_priority(:panama_mail, :urgent)
   expect names(pile, queue(pile, :scan))[..2] == ["contrato.tif", "receipt.tif"]
+}
+
+test "the line has each stage's queue in its order" (files: [File; 10], setup: Setup) {
+  pile = setup.pile(files)
+  for stage in Stage.all {
+    expect line(pile).filter(id => pile.status(id) == :waiting(stage)) == queue(pile, stage)
+  }
 }
 
 test "a job that changes hands carries on where it was" {

@@ -1,5 +1,6 @@
 // Small piles that are built from drawn values, and a slow model of what their files should hold.
-import ./folders { Family, Folder, Language }
+import ./crew { Worker }
+import ./folders { Family, Folder, Language, Priority }
 import ./helpers { settle }
 import ./pile { Pile }
 import ./progress { Status }
@@ -71,6 +72,27 @@ pub fn twin_of(files: [File; 10], others: [File; 10]) -> Pile {
   }
 
   pile_of(changed)
+}
+
+pub fn crew_at(stages: [Stage]) -> List<Worker> { stages.map(stage => Worker { name: "", stage }) }
+
+// How a drawn pile has been steered, and which of its folders are searched.
+pub data Setup { priorities: [Priority; 4], stages: [Stage; 7], is_searched: [Bool; 4], minutes: u8 }
+
+pub fn Setup.promoted(self, take pile: Pile) -> Pile {
+  for at, priority in @priorities { pile.set_priority(shelves[at], priority) }
+  pile
+}
+
+// A few minutes of work leave some documents partway through.
+pub fn Setup.pile(self, files: [File]) -> Pile {
+  var pile = @promoted(pile_of(files))
+  for _ in 0..@minutes % 8 { crew.work_a_minute(edit pile, crew_at(@stages)) }
+  pile
+}
+
+pub fn Setup.scope(self) -> List<Folder> {
+  [0, 1, 2, 3].filter(at => @is_searched[at]).map(at => shelves[at])
 }
 
 // A slow model of the estimate. It starts from each known document's first found copy.

@@ -1,5 +1,6 @@
 import ./drawn {
-  File, Known, all_known, model_inside, model_pages, model_share, pile_of, shelves, twin_of,
+  File, Known, Setup, all_known, crew_at, model_inside, model_pages, model_share, pile_of, shelves,
+  twin_of,
 }
 import ./folders { Priority }
 import ./forecast
@@ -12,8 +13,6 @@ import ./trove { Document, Trove }
 fn ready(pile: Pile, workers: [Worker], scope: [Folder]) -> Readiness {
   of(pile, workers, forecast.of(pile), scope)
 }
-
-fn crew_at(stages: [Stage]) -> List<Worker> { stages.map(stage => Worker { name: "", stage }) }
 
 test "a search waits for what's ahead of it in line, at the stages that it needs" {
   var pile = practice_pile()
@@ -126,38 +125,11 @@ fn model_hidden(known: [Known], file: Known, stage: Stage) -> F64 {
   model_inside(known, family, kind, it => it.document.minutes_at(stage))
 }
 
-// How a drawn pile has been steered, and which of its folders are searched.
-data Setup { priorities: [Priority; 4], stages: [Stage; 7], is_searched: [Bool; 4], minutes: u8 }
-
-fn Setup.promoted(self, take pile: Pile) -> Pile {
-  for at, priority in @priorities { pile.set_priority(shelves[at], priority) }
-  pile
-}
-
-// A few minutes of work leave some documents partway through.
-fn Setup.pile(self, files: [File]) -> Pile {
-  var pile = @promoted(pile_of(files))
-  for _ in 0..@minutes % 8 { crew.work_a_minute(edit pile, crew_at(@stages)) }
-  pile
-}
-
-fn Setup.scope(self) -> List<Folder> {
-  [0, 1, 2, 3].filter(at => @is_searched[at]).map(at => shelves[at])
-}
-
 test "in any pile, a ready time is what a slow model says" (files: [File; 10], setup: Setup) {
   (pile, workers, scope) = (setup.pile(files), crew_at(setup.stages), setup.scope())
   expect [-0.000001, 0.000001]
     .map(nudge => model(pile, workers, scope, nudge))
     .has(ready(pile, workers, scope))
-}
-
-test "the line has each stage's queue in its order" (files: [File; 10], setup: Setup) {
-  pile = setup.pile(files)
-  for stage in Stage.all {
-    expect crew.line(pile).filter(id => pile.status(id) == :waiting(stage))
-      == crew.queue(pile, stage)
-  }
 }
 
 test "a ready time is the same whatever the documents that haven't been found are" (
