@@ -77,7 +77,12 @@ pub fn twin_of(files: [File; 10], others: [File; 10]) -> Pile {
 pub fn crew_at(stages: [Stage]) -> List<Worker> { stages.map(stage => Worker { name: "", stage }) }
 
 // How a drawn pile has been steered, and which of its folders are searched.
-pub data Setup { priorities: [Priority; 4], stages: [Stage; 7], is_searched: [Bool; 4], minutes: u8 }
+pub data Setup {
+  priorities: [Priority; 4],
+  stages: [Stage; 7],
+  is_searched: [Bool; 4],
+  minutes: u8,
+}
 
 pub fn Setup.promoted(self, take pile: Pile) -> Pile {
   for at, priority in @priorities { pile.set_priority(shelves[at], priority) }

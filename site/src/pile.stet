@@ -94,6 +94,16 @@ pub fn Pile.known_in(self, scope: [Folder]) -> List<Size> {
 
 pub fn Pile.known(self) -> List<Size> { @known_in(Folder.all) }
 
+// Whether a folder is complete or has work is defined by its found copies, while counts and ready
+// times go by its list of known documents. This takes a proof from the one to the other.
+pub proof fn every_found_copy_is_listed(pile: Pile, scope: [Folder]) {
+  claim every at, location in pile.trove.locations {
+    if pile.is_found[at] and scope.has(location.folder) {
+      pile.is_known_in(location.document, scope) and pile.known_in(scope).has(location.document)
+    }
+  }
+}
+
 pub spec fn Pile.copies_of(self, id: Int) -> Int {
   range_list(0, @is_found.size).count(at => @is_found[at] and @trove.locations[at].document == id)
 }

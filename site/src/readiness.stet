@@ -3,7 +3,7 @@
 import ./crew { Worker, headcount }
 import ./folders { Folder }
 import ./forecast { Forecast }
-import ./pile { Pile }
+import ./pile { Pile, every_found_copy_is_listed }
 import ./shift { clock_text, duration_text }
 import ./staffing
 import ./trove { Stage }
@@ -30,12 +30,7 @@ pub fn of(pile: Pile, workers: [Worker], outlook: Forecast, scope: [Folder]) -> 
   }
 
   own = pile.known_in(scope).filter(id => pile.status(id) is :waiting(_))
-  prove every at, location in pile.trove.locations {
-    if pile.is_found[at] and scope.has(location.folder) {
-      pile.is_known_in(location.document, scope) and pile.known_in(scope).has(location.document)
-    }
-  }
-
+  proof every_found_copy_is_listed(pile, scope)
   skipped = pile.known_in(scope).count(id => pile.status(id) is :skipped(_))
   if own.is_empty() {
     proof count_range(pile.known_in(scope), id => pile.status(id) is :skipped(_))

@@ -1,6 +1,6 @@
 // Counts of some known documents, by how far they've come.
 import ./folders { Folder }
-import ./pile { Pile }
+import ./pile { Pile, every_found_copy_is_listed }
 import ./trove { Stage }
 
 pub data Tally {
@@ -68,36 +68,14 @@ pub fn Tally.to_go(self) -> Int { @unread - @failed - @skipped }
 // Whether every document is searchable or has failed.
 pub fn Tally.is_settled(self) -> Bool { @unread == @failed }
 
-// The page says "Every folder is complete" by the totals, and that agrees with each folder's own
-// card.
-pub proof fn settled_totals_mean_every_folder_is_complete(pile: Pile) {
-  claim if of(pile, pile.known()) returns totals {
-    totals.is_settled() == every folder: Folder { pile.is_complete(folder) }
-  }
-
-  prove every at, location in pile.trove.locations {
-    if pile.is_found[at] {
-      pile.is_known_in(location.document, Folder.all) and pile.known().has(location.document)
-    }
-  }
-
-  if pile.known().first_where(id => not pile.status(id).is_settled()) is some(id) {
-    prove pile.is_known_in(id, Folder.all)
-  }
-}
-
-// The same goes for the counts of any folders, such as a search's.
+// The counts of any folders, such as a search's, agree with each folder's own card. For all the
+// folders they're the totals, by which the page says "Every folder is complete".
 pub proof fn settled_counts_mean_complete_folders(pile: Pile, scope: [Folder]) {
   claim if of(pile, pile.known_in(scope)) returns counts {
     counts.is_settled() == every folder in scope { pile.is_complete(folder) }
   }
 
-  prove every at, location in pile.trove.locations {
-    if pile.is_found[at] and scope.has(location.folder) {
-      pile.is_known_in(location.document, scope) and pile.known_in(scope).has(location.document)
-    }
-  }
-
+  every_found_copy_is_listed(pile, scope)
   if pile.known_in(scope).first_where(id => not pile.status(id).is_settled()) is some(id) {
     prove pile.is_known_in(id, scope)
   }
@@ -109,12 +87,7 @@ pub proof fn nothing_to_go_means_no_work(pile: Pile, scope: [Folder]) {
     (counts.to_go() > 0) == any folder in scope { pile.has_work_in(folder) }
   }
 
-  prove every at, location in pile.trove.locations {
-    if pile.is_found[at] and scope.has(location.folder) {
-      pile.is_known_in(location.document, scope) and pile.known_in(scope).has(location.document)
-    }
-  }
-
+  every_found_copy_is_listed(pile, scope)
   if pile.known_in(scope).first_where(id => pile.status(id) is :waiting(_)) is some(id) {
     prove pile.is_known_in(id, scope)
   }
