@@ -20,7 +20,10 @@ pub table Speed | label: Str | pause: Duration | minutes: Int {
   fast          | "16×"      | 200ms           | 8
 }
 
+pub type TroveKind = full_size | practice
+
 pub var shift = invented_shift(1)
+pub var trove_kind = TroveKind.full_size
 
 // This goes up at each new start, so that other state can tell when its document ids are stale.
 pub var run_number = 0
@@ -28,7 +31,6 @@ pub var is_paused = false
 pub var speed = Speed.slow
 
 pub live pile = @shift.pile
-pub live is_practice = @pile.progress.size < 100
 pub live totals = tally.of(@pile, @pile.known())
 pub live outlook = forecast.of(@pile)
 pub live reading = @shift.reading()
@@ -101,17 +103,17 @@ pub fn balance_workers() {
 pub fn promote_all(scope: [Folder]) { @shift.promote_all(scope) }
 
 pub fn start_new_trove() {
-  start(invented_shift(Random.below(1_000_000)))
+  start(:full_size, invented_shift(Random.below(1_000_000)))
   @is_paused = false
 }
 
 // The practice trove would be over in seconds, so it starts paused.
 pub fn start_practice() {
-  start(Shift(practice.trove(), deadlines: deadlines.for_practice()))
+  start(:practice, Shift(practice.trove(), deadlines: deadlines.for_practice()))
   @is_paused = true
 }
 
-fn start(take fresh: Shift) {
-  (@shift, @speed) = (fresh, :slow)
+fn start(kind: TroveKind, take fresh: Shift) {
+  (@shift, @trove_kind, @speed) = (fresh, kind, :slow)
   @run_number += 1
 }

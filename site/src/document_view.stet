@@ -46,23 +46,11 @@ pub view DocumentDialog(id: Size) {
 
 // One button does both jobs, so that it keeps the focus.
 view Skipping(id: Size) {
+  var gate = clicks.Gate(:skip)
   live is_skipped = desk.pile.status(id) is :skipped(_)
 
   fn toggle() {
     if @is_skipped { desk.put_back(id) } else { desk.skip(id) }
-  }
-
-  // A browser may report a double tap as two first clicks, so this goes by the time as well.
-  action toggle_once() {
-    skip if running
-
-    toggle()
-    await sleep(500ms)
-  }
-
-  fn press(event: PointerEvent) {
-    is_by_key = event.click_count == 0
-    if is_by_key { toggle() } else if not clicks.is_repeat(event) { toggle_once() }
   }
 
   <p class="skipping">
@@ -73,7 +61,7 @@ view Skipping(id: Size) {
         "Not worth the wait? You can put it back later."
       }
     </span>
-    <button on.click={press(event)}>
+    <button on.click={if @gate.admits(event) { toggle() }}>
       if @is_skipped { "Put back" } else { "Skip" }
     </button>
   </p>

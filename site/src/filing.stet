@@ -8,6 +8,7 @@ import ./search { Answer }
 
 pub view Filing(reporter: Reporter, filed: Answer, answer: Answer) {
   var is_listed = false
+  var gate = clicks.Gate(:list_them)
   live later = answer.hits_since(filed)
 
   <div class="filing">
@@ -19,7 +20,7 @@ pub view Filing(reporter: Reporter, filed: Answer, answer: Answer) {
           class="small"
           aria-label="List them for {reporter.name}"
           aria-expanded={@is_listed}
-          on.click={if not clicks.is_repeat(event) { @is_listed = not @is_listed }}
+          on.click={if @gate.admits(event) { @is_listed = not @is_listed }}
         >
           "List them"
           <Icon name={if @is_listed { icons.chevron_up } else { icons.chevron_down }}/>

@@ -7,6 +7,8 @@ import ./help
 import ./shift { clock_text }
 
 pub view Masthead() {
+  var pause_gate = clicks.Gate(:pause)
+
   <header class="masthead">
     <hgroup>
       <h1>"How Much Is Searchable"</h1>
@@ -18,7 +20,7 @@ pub view Masthead() {
       </span>
       <button
         class="primary play"
-        on.click={if not clicks.is_repeat(event) { desk.toggle_pause() }}
+        on.click={if @pause_gate.admits(event) { desk.toggle_pause() }}
       >
         if desk.is_paused {
           <Icon name={icons.play}/>"Run"

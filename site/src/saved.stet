@@ -1,5 +1,6 @@
 // The saved searches, each kept up to date with its hits and its blind spot.
 import icons { Icon }
+import ./clicks
 import ./deadlines { Deadline }
 import ./desk
 import ./filing { Filing }
@@ -9,13 +10,7 @@ import ./standings { DueAndStanding }
 import ./verdict { Verdict }
 
 pub view SavedSearches() {
-  // The next card slides in under the pointer, where a double click would remove that too.
-  action remove(own: Search) {
-    skip if running
-
-    searching.remove(own)
-    await sleep(500ms)
-  }
+  var bins = clicks.Gate(:bin)
 
   <h2>"Saved searches"</h2>
   <ul class="saved" tabindex="-1">
@@ -25,7 +20,7 @@ pub view SavedSearches() {
         <button
           class="ghost icon small remove"
           aria-label="Remove {own.query}"
-          on.click={remove(own)}
+          on.click={if @bins.admits(event) { searching.remove(own) }}
         >
           <Icon name={icons.trash}/>
         </button>

@@ -1,6 +1,6 @@
 // A folder's picture, with a tile for each known document and a dot for each expected one.
 import ./browsing
-import ./desk
+import ./desk { TroveKind }
 import ./folders { Folder }
 import ./mosaic
 import ./searching
@@ -17,6 +17,13 @@ fn tone_of(id: Size) -> Text {
   }
 }
 
+// A trove's pictures have one size, so that its folders can be compared by eye. 28 by 14 tiles hold
+// nearly any full-size folder, and 6 by 3 hold any practice one, in tiles that are easy to follow.
+table usual_rows(kind: TroveKind) -> Int {
+  :full_size => 14
+  :practice  => 3
+}
+
 // The picture is for the pointer. The keyboard reaches the same documents by the folder's tree.
 pub view Tiles(known: List<Size>, hidden: Int) {
   var pointed: Int? = none
@@ -25,7 +32,7 @@ pub view Tiles(known: List<Size>, hidden: Int) {
   // the browser rounds, and a finger has left the picture by the time that its click comes.
   var chosen: Size? = none
   live tones = known.map(id => tone_of(id)) + List.filled(hidden, "expected")
-  live grid = mosaic.grid_for(@tones.size, if desk.is_practice { 3 } else { 14 })
+  live grid = mosaic.grid_for(@tones.size, usual_rows(desk.trove_kind))
   live pointed_id: Size? = if @pointed is some(position) { known.get(position) } else { none }
 
   fn position_of(event: PointerEvent) -> Int {
