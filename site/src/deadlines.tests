@@ -1,7 +1,8 @@
 import ./folders { Folder, Priority }
 import ./helpers { id_of }
 import ./practice
-import ./shift { Shift, clock_text }
+import ./shift { Shift }
+import ./time_text { clock_text }
 import ./trove { Stage }
 
 test "the deadlines are the owner's" {

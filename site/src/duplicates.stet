@@ -4,7 +4,7 @@ import extra/data_table
 import ./desk
 import ./document_view { DocumentLink }
 import ./folders { Priority }
-import ./shift { duration_text }
+import ./time_text { duration_text }
 import ./trove { Stage }
 import ./wording
 

@@ -2,7 +2,7 @@
 import ./deadlines { Deadline }
 import ./desk
 import ./hindsight
-import ./shift { duration_text }
+import ./time_text { duration_text }
 
 pub view Ending() {
   var is_revealed = false

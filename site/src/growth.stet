@@ -1,6 +1,7 @@
 // A chart of how the pile has grown, and how much of it has been read.
 import ./desk
-import ./shift { Reading, clock_text }
+import ./shift { Reading }
+import ./time_text { clock_text }
 
 const width = 270
 const height = 150

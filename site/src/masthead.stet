@@ -4,7 +4,7 @@ import widgets/menus
 import ./clicks
 import ./desk { Speed }
 import ./help
-import ./shift { clock_text }
+import ./time_text { clock_text }
 
 pub view Masthead() {
   var pause_gate = clicks.Gate(:pause)

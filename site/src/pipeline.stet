@@ -3,8 +3,8 @@ import icons { Icon }
 import extra/sortable
 import ./crew { Worker }
 import ./desk
-import ./shift { clock_text, duration_text }
 import ./staffing
+import ./time_text { clock_text, duration_text }
 import ./trove { Stage }
 
 live slowest = staffing.slowest(desk.pile, desk.shift.workers, desk.outlook.minutes)

@@ -3,7 +3,8 @@ import ./deadlines { Deadline }
 import ./folders { Folder }
 import ./forecast { Forecast }
 import ./readiness { Readiness }
-import ./shift { Shift, clock_text }
+import ./shift { Shift }
+import ./time_text { clock_text }
 
 // `newly_late` has reporters' names.
 pub data Price { ready: Readiness, newly_late: List<Text> }

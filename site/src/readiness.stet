@@ -4,8 +4,8 @@ import ./crew { Worker, headcount }
 import ./folders { Folder }
 import ./forecast { Forecast }
 import ./pile { Pile, every_found_copy_is_listed }
-import ./shift { clock_text, duration_text }
 import ./staffing
+import ./time_text { clock_text, duration_text }
 import ./trove { Stage }
 
 pub type Readiness =

@@ -2,7 +2,7 @@
 // scrolled out of sight, and give way to a search's results.
 import ./deadlines { Deadline }
 import ./desk
-import ./shift { clock_text }
+import ./time_text { clock_text }
 
 pub view Standings() {
   <section class="standings" aria-label="Deadlines">
