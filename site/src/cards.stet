@@ -20,9 +20,9 @@ pub fn remove(edit saved: List<Search>, unwanted: Search) -> Size? {
   cards.size - at
 }
 
-// Puts a search back with that many cards below it, or at the top if there are too few. It adds
-// nothing if the very same text and folders are there already.
-pub fn put_back(edit saved: List<Search>, wanted: Search, below: Size) {
+// This is Undo. The search returns with that many cards below it, or at the top if there are too
+// few. It adds nothing if the very same text and folders are there already.
+pub fn restore(edit saved: List<Search>, wanted: Search, below: Size) {
   require wanted.has_words()
 
   spec was = shown(old saved)

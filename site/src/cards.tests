@@ -27,7 +27,7 @@ test "two removals, undone oldest first, may come back in another order" {
   var saved: List<Search> = [paint, wages, fuel]
   removed =
     [wages, paint].map(card => (copy card, remove(edit saved, card) else panic("it's there")))
-  for (card, below) in removed { put_back(edit saved, card, below) }
+  for (card, below) in removed { restore(edit saved, card, below) }
   expect saved == [wages, paint, fuel]
 }
 
@@ -50,6 +50,6 @@ test "a bin removes its own card, and Undo puts it back, whatever is saved meanw
     if not expected.has(before[at]) { expected.insert(max(expected.size - below, 0), before[at]) }
   }
 
-  put_back(edit saved, before[at], below)
+  restore(edit saved, before[at], below)
   expect shown(saved) == expected
 }

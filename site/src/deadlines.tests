@@ -16,7 +16,12 @@ test "the deadlines are the owner's" {
 test "being ready at the very minute is on time, and an “at least” can only be late or unknown" {
   at_ten = for_practice()[0]
   answers: List<Readiness> = [
-    :now, :about(7, 0), :about(8, 0), :at_least(7, 0), :at_least(8, 0), :unstaffed(:scan),
+    :now,
+    :about(7, skipped: 0),
+    :about(8, skipped: 0),
+    :at_least(7, skipped: 0),
+    :at_least(8, skipped: 0),
+    :unstaffed(:scan),
   ]
   expect answers.map(ready => at_ten.standing(ready, 3))
     == [:on_course, :on_course, :late, :too_soon, :late, :late]

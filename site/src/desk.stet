@@ -32,7 +32,7 @@ pub var speed = Speed.slow
 
 pub live pile = @shift.pile
 pub live totals = tally.of(@pile, @pile.known())
-pub live outlook = forecast.of(@pile)
+pub live forecast = forecast.of(@pile)
 pub live reading = @shift.reading()
 pub live failures = @pile.failures()
 pub live retryable = @pile.retryable_in(Folder.all)
@@ -42,7 +42,7 @@ pub live is_anyone_busy = @shift.is_anyone_busy()
 pub live is_finished = @totals.to_go() == 0
 
 pub fn readiness_of(scope: [Folder]) -> Readiness {
-  readiness.of(@pile, @shift.workers, @outlook, scope)
+  readiness.of(@pile, @shift.workers, @forecast, scope)
 }
 
 fn invented_shift(seed: Int) -> Shift {
@@ -92,12 +92,12 @@ pub fn move_worker(move: sortable.Move<Text>) {
 }
 
 pub fn reinforce(stage: Stage) {
-  minutes = copy @outlook.minutes
+  minutes = copy @forecast.minutes
   staffing.reinforce(edit @shift.workers, stage, minutes)
 }
 
 pub fn balance_workers() {
-  @shift.workers = staffing.balanced(@shift.workers, @outlook.minutes)
+  @shift.workers = staffing.balanced(@shift.workers, @forecast.minutes)
 }
 
 pub fn promote_all(scope: [Folder]) { @shift.promote_all(scope) }

@@ -24,12 +24,12 @@ fn all_rows() -> List<Row> {
 }
 
 fn savings_text(rows: [Row]) -> Text {
-  skipped = rows.sum(row => row.copies - 1)
+  extra_copies = rows.sum(row => row.copies - 1)
   minutes = rows.sum(row => {
     (row.copies - 1) * Stage.all.sum(stage => desk.pile.trove.documents[row.id].minutes_at(stage))
   })
 
-  "Skipping {skipped.with_noun("copy", "copies")} saves {duration_text(minutes)} of work."
+  "Skipping {extra_copies.with_noun("copy", "copies")} saves {duration_text(minutes)} of work."
 }
 
 pub view Duplicates() {

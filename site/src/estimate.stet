@@ -37,12 +37,12 @@ pub view Estimate() {
     data_table.column("documents", "Expected", numeric: true),
     data_table.column("basis", "Going by"),
   ]
-  live table = data_table.table(desk.outlook.guesses.map(row_for), row => copy row.files, @columns)
+  live table = data_table.table(desk.forecast.guesses.map(row_for), row => copy row.files, @columns)
 
   <p class="about">
     <span>
       "An unopened file is expected to hold as many new documents, at any depth, as those of its kind"
-      " did in similar folders. That comes to " <b>{desk.outlook.hidden().with_commas()}</b>
+      " did in similar folders. That comes to " <b>{desk.forecast.hidden().with_commas()}</b>
       ", leaving out the files that were skipped or failed to open."
       " A file’s pages are expected to need translating as often as the known pages do in its group"
       " of folders: those in English, or all the others."

@@ -18,10 +18,7 @@ pub view Masthead() {
       <span class="clock" class.running={not desk.is_paused and desk.is_anyone_busy}>
         {clock_text(desk.shift.minute)}
       </span>
-      <button
-        class="primary play"
-        on.click={if @pause_gate.admits(event) { desk.toggle_pause() }}
-      >
+      <button class="primary play" on.click={if @pause_gate.admits(event) { desk.toggle_pause() }}>
         if desk.is_paused {
           <Icon name={icons.play}/>"Run"
         } else {

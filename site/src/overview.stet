@@ -13,7 +13,7 @@ pub view Overview() {
       <div>
         <h2>"of the {@known.with_commas()} documents we know about are searchable."</h2>
         <p class="caveat">
-          {caveats.real_share(desk.outlook.hidden(), desk.outlook.unguessable(), desk.totals)}
+          {caveats.real_share(desk.forecast.hidden(), desk.forecast.unguessable(), desk.totals)}
         </p>
       </div>
     </div>
@@ -39,7 +39,7 @@ fn bands() -> List<Band> {
     all.push(Band { tone: "skipped", label: "Skipped", count: desk.totals.skipped })
   }
 
-  all.push(Band { tone: "expected", label: "Expected", count: desk.outlook.hidden() })
+  all.push(Band { tone: "expected", label: "Expected", count: desk.forecast.hidden() })
   all
 }
 

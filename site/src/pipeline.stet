@@ -7,7 +7,7 @@ import ./staffing
 import ./time_text { clock_text, duration_text }
 import ./trove { Stage }
 
-live slowest = staffing.slowest(desk.pile, desk.shift.workers, desk.outlook.minutes)
+live slowest = staffing.slowest(desk.pile, desk.shift.workers, desk.forecast.minutes)
 live in_hand = Stage.all.map(stage => crew.in_hand(desk.pile, desk.shift.workers, stage))
 live teams = Stage.all.map(stage => desk.shift.workers.filter(worker => worker.stage == stage))
 
@@ -43,14 +43,14 @@ pub view Pipeline() {
 }
 
 fn time_at(stage: Stage) -> Int? {
-  staffing.time_at(stage, desk.pile, desk.shift.workers, desk.outlook.minutes)
+  staffing.time_at(stage, desk.pile, desk.shift.workers, desk.forecast.minutes)
 }
 
 fn finish_text() -> Text {
   if desk.is_finished { return "Nothing is waiting." }
-  minutes = staffing.time_to_finish(desk.pile, desk.shift.workers, desk.outlook.minutes)
+  minutes = staffing.time_to_finish(desk.pile, desk.shift.workers, desk.forecast.minutes)
     else return "This won’t finish until someone is on “{@slowest.title}”."
-  hedge = if desk.outlook.unguessable() > 0 { "At least" } else { "About" }
+  hedge = if desk.forecast.unguessable() > 0 { "At least" } else { "About" }
   "{hedge} {duration_text(minutes)} to go, which is {clock_text(desk.shift.minute + minutes)}."
 }
 

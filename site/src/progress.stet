@@ -139,7 +139,7 @@ fn first_needed(document: Document, from_step: Int) -> Status {
     :searchable => true
   }
 
-  // No stage that the document needs is skipped.
+  // No stage that the document needs is passed over.
   claim every stage: Stage {
     if from_step <= stage.step < result.step() { document.minutes_at(stage) == 0 }
   }

@@ -10,21 +10,21 @@ import ./time_text { clock_text }
 pub data Price { ready: Readiness, newly_late: List<Text> }
 
 // It promotes the folders in a copy of the shift. The estimate doesn't depend on priorities, so
-// `outlook` serves for both.
-pub fn price(now: Shift, outlook: Forecast, scope: [Folder]) -> Price {
+// `forecast` serves for both.
+pub fn price(now: Shift, forecast: Forecast, scope: [Folder]) -> Price {
   var promoted = copy now
   promoted.promote_all(scope)
   Price {
-    ready: readiness.of(promoted.pile, promoted.workers, outlook, scope),
+    ready: readiness.of(promoted.pile, promoted.workers, forecast, scope),
     newly_late: now.deadlines
-      .filter(it => not is_late(it, now, outlook) and is_late(it, promoted, outlook))
+      .filter(it => not is_late(it, now, forecast) and is_late(it, promoted, forecast))
       .map(it => copy it.reporter.name),
   }
 }
 
 // Someone who has filed is never running late.
-fn is_late(deadline: Deadline, run: Shift, outlook: Forecast) -> Bool {
-  ready = readiness.of(run.pile, run.workers, outlook, deadline.reporter.search.scope())
+fn is_late(deadline: Deadline, run: Shift, forecast: Forecast) -> Bool {
+  ready = readiness.of(run.pile, run.workers, forecast, deadline.reporter.search.scope())
   deadline.standing(ready, run.minute) == :late
 }
 

@@ -8,7 +8,7 @@ import ./steps { card, open_paused, standing, text }
 import ./trove { Stage }
 
 test "a price gives the time if there is one, and names everyone who would pay" {
-  expect Price { ready: :at_least(5, 0), newly_late: [] }.sentences(2)
+  expect Price { ready: :at_least(5, skipped: 0), newly_late: [] }.sentences(2)
     == "It would be ready at Mon 08:07 or later. Nobody would start running late."
   expect Price { ready: :unstaffed(:scan), newly_late: ["Inês", "Katrin", "Tom"] }.sentences(2)
     == "Inês, Katrin and Tom would start running late."

@@ -15,7 +15,7 @@ pub type Readiness =
   | at_least(minutes: Int, skipped: Int)
   | unstaffed(Stage)
 
-pub fn of(pile: Pile, workers: [Worker], outlook: Forecast, scope: [Folder]) -> Readiness {
+pub fn of(pile: Pile, workers: [Worker], forecast: Forecast, scope: [Folder]) -> Readiness {
   claim (result == :now) == every folder in scope { pile.is_complete(folder) }
   claim (result is :now | :only_skipped(_)) == not any folder in scope { pile.has_work_in(folder) }
   claim if result is :only_skipped(files) | :about(_, files) | :at_least(_, files) {
@@ -37,8 +37,8 @@ pub fn of(pile: Pile, workers: [Worker], outlook: Forecast, scope: [Folder]) -> 
     return if skipped == 0 { :now } else { :only_skipped(skipped) }
   }
 
-  own_work = outlook.workload_of(pile, own)
-  line_work = outlook.workload_of(pile, line_through(pile, own))
+  own_work = forecast.workload_of(pile, own)
+  line_work = forecast.workload_of(pile, line_through(pile, own))
   var wait = 0
   for stage in Stage.all {
     invariant wait >= 0
@@ -107,13 +107,13 @@ fn but_for(skipped: Int) -> Text {
 pub proof fn a_ready_time_counts_the_skipped_files(
   pile: Pile,
   workers: [Worker],
-  outlook: Forecast,
+  forecast: Forecast,
   scope: [Folder],
   minute: Int,
 ) {
   spec files = pile.known_in(scope).count(id => pile.status(id) is :skipped(_))
   claim if files > 0
-      and of(pile, workers, outlook, scope) returns ready
+      and of(pile, workers, forecast, scope) returns ready
       and ready is not :unstaffed(_)
       and ready.sentence(minute) returns said {
     said.ends_with(", but not complete: {files.with_noun("file was", "files were")} skipped.")

@@ -19,21 +19,21 @@ test "a search waits for what's ahead of it in line, at the stages that it needs
   workers = crew_at(Stage.all)
 
   // Lisbon has 8 minutes of scans. The chairman's mailbox is ahead of it, and needs no reading.
-  expect ready(pile, workers, [:lisbon_files]) == :at_least(8, 0)
-  expect ready(pile, workers, [:chairman]) == :at_least(8 + 1, 0)
-  expect ready(pile, workers, [:finance]) == :at_least(8 + 3 + 3, 0)
+  expect ready(pile, workers, [:lisbon_files]) == :at_least(8, skipped: 0)
+  expect ready(pile, workers, [:chairman]) == :at_least(8 + 1, skipped: 0)
+  expect ready(pile, workers, [:finance]) == :at_least(8 + 3 + 3, skipped: 0)
   expect ready(pile, workers, [:legal]) == :now
   pile.set_priority(:lisbon_files, :high)
-  expect ready(pile, workers, [:lisbon_files]) == :about(8, 0)
+  expect ready(pile, workers, [:lisbon_files]) == :about(8, skipped: 0)
   pile.set_priority(:finance, :urgent)
-  expect ready(pile, workers, [:finance]) == :at_least(3 + 3, 0)
+  expect ready(pile, workers, [:finance]) == :at_least(3 + 3, skipped: 0)
 }
 
 test "only an empty stage that the search needs holds it up, and the earliest is named" {
   pile = practice_pile()
   expect ready(pile, crew_at([:index]), [:lisbon_files]) == :unstaffed(:scan)
   expect ready(pile, crew_at([:index]), Folder.all) == :unstaffed(:open)
-  expect ready(pile, crew_at([:open, :index]), [:finance]) == :at_least(14, 0)
+  expect ready(pile, crew_at([:open, :index]), [:finance]) == :at_least(14, skipped: 0)
   expect ready(pile, [], [:legal]) == :now
 }
 
@@ -52,18 +52,18 @@ test "a part of a minute makes a stage count, but alone it needs no worker" {
   settle(edit pile, ["full", "scan"])
 
   // One email in five held a scan, so the last one should need 0.4 minutes of reading.
-  expect ready(pile, crew_at(Stage.all), [:laptops]) == :about(40, 0)
+  expect ready(pile, crew_at(Stage.all), [:laptops]) == :about(40, skipped: 0)
   settle(edit pile, ["long"])
-  expect ready(pile, crew_at([:open, :index]), [:laptops]) == :about(5, 0)
+  expect ready(pile, crew_at([:open, :index]), [:laptops]) == :about(5, skipped: 0)
 }
 
 test "no search waits for a skipped file, but its folder isn't ready" {
   var pile = practice_pile()
   workers = crew_at(Stage.all)
   pile.skip(id_of(pile, "voss.mbox"))
-  expect ready(pile, workers, [:finance]) == :at_least(3 + 3, 0)
+  expect ready(pile, workers, [:finance]) == :at_least(3 + 3, skipped: 0)
   expect ready(pile, [], [:chairman]) == :only_skipped(1)
-  expect ready(pile, workers, [:lisbon_files]) == :about(8, 0)
+  expect ready(pile, workers, [:lisbon_files]) == :about(8, skipped: 0)
 }
 
 // A slow model of the rule. `nudge` is added before rounding, since a sum that should end in
@@ -143,12 +143,12 @@ test "a ready time is the same whatever the documents that haven't been found ar
 }
 
 fn expect_the_finishing_time(pile: Pile, workers: [Worker]) {
-  (outlook, all) = (forecast.of(pile), ready(pile, workers, Folder.all))
-  expect all.wait() == staffing.time_to_finish(pile, workers, outlook.minutes)
+  (forecast, all) = (forecast.of(pile), ready(pile, workers, Folder.all))
+  expect all.wait() == staffing.time_to_finish(pile, workers, forecast.minutes)
   if all is :unstaffed(stage) {
-    expect stage == staffing.slowest(pile, workers, outlook.minutes)
+    expect stage == staffing.slowest(pile, workers, forecast.minutes)
   } else {
-    expect (all is :at_least(_, _)) == (outlook.unguessable() > 0)
+    expect (all is :at_least(_, _)) == (forecast.unguessable() > 0)
   }
 }
 

@@ -34,7 +34,7 @@ test "hits are new until their search has been opened, and new again in another 
   expect text(tab, ".saved mark") == "2 new | 2 new"
 }
 
-test "promoting a search's folders skips complete ones, and demotes none" {
+test "promoting a search's folders passes over complete ones, and demotes none" {
   tab = open_practice()
   step(tab, 8)
   for _ in 0..2 { tab.click("Promote Chairman’s mail") }

@@ -113,7 +113,7 @@ view Promote(scope: List<Folder>) {
     </button>
     if @is_enabled {
       <p class="price">
-        {promotion.price(desk.shift, desk.outlook, scope).sentences(desk.shift.minute)}
+        {promotion.price(desk.shift, desk.forecast, scope).sentences(desk.shift.minute)}
       </p>
     }
   </div>

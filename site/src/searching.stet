@@ -47,7 +47,7 @@ pub action remove(unwanted: Search) {
 
   below = @stored.change(saved => cards.remove(edit saved, unwanted)) else return
   if await toasts.show_with_button("Removed “{shortened(unwanted.query)}”.", "Undo") {
-    @stored.change(saved => cards.put_back(edit saved, unwanted, below))
+    @stored.change(saved => cards.restore(edit saved, unwanted, below))
   }
 }
 

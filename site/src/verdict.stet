@@ -4,7 +4,7 @@ import ./desk
 import ./search { Answer, Search }
 
 pub view Verdict(asked: Search, answer: Answer, children: view()) {
-  live hidden = desk.outlook.hidden_in(desk.pile, asked.scope())
+  live hidden = desk.forecast.hidden_in(desk.pile, asked.scope())
   live counts = answer.tally
   live ready = desk.readiness_of(asked.scope())
   live retryable = desk.pile.retryable_in(asked.scope()).size

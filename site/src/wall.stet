@@ -22,7 +22,7 @@ pub view Wall() {
 view FolderCard(folder: Folder) {
   live known = desk.pile.known_in([folder])
   live counts = tally.of(desk.pile, @known)
-  live hidden = desk.outlook.hidden_in(desk.pile, [folder])
+  live hidden = desk.forecast.hidden_in(desk.pile, [folder])
   live is_complete = desk.pile.is_complete(folder)
   live priority = desk.pile.folder_priority(folder)
 
