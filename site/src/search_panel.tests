@@ -19,6 +19,27 @@ test "an empty result says how much is unread, and fills in as the work goes on"
   expect text(tab, ".hits mark") == "Halcyon | Halcyon"
 }
 
+test "the example in README.md runs as shown" {
+  tab = open_practice()
+  tab.type("Search the trove", "Nightjar")
+  expect tab.texts(css(".results .verdict p")) == [
+    "No hits in 0 searchable documents",
+    "8 known documents remain unread. 4 unopened files may hold more.",
+    "Ready in at least 9 min, at Mon 08:09.",
+  ]
+  step(tab, 3)
+  expect text(tab, ".results .ready").ends_with(" 3 failed, and 3 can be retried.")
+  tab.click("Retry these")
+  tab.click("Run")
+  wait(10s)
+  expect text(tab, ".clock") == "Mon 08:15" and text(tab, ".hits .link") == "memo.pdf"
+  expect tab.texts(css(".results .verdict p")) == [
+    "1 hit in 13 searchable documents",
+    "1 known document remains unread.",
+    "Ready now. 1 failed, and 1 can be retried.",
+  ]
+}
+
 test "the folders' tiles show what a search hit, missed and couldn't read" {
   tab = open_practice()
   step(tab, 4)
