@@ -1,4 +1,5 @@
-// Which buttons ignore a second press, and why. Any other button counts every press.
+// Which buttons ignore a second press, and why. Any other button counts every press, except that
+// Stet drops the rest of a double click whose first half put another control in its place.
 //
 // A second press undoes the first on Pause or Run, on List them, and on Skip or Put back, so each
 // ignores what the browser calls a double click. A browser may report a double tap as two first
